@@ -1,0 +1,61 @@
+// The characters on a wheel's flaps, and the distances between them.
+
+// A wheel keeps each flap number in one byte.
+pub const max_flaps = 256
+
+pub type Alphabet { pub readonly flaps: List<Char> } where 2 <= flaps.size <= max_flaps
+
+pub data BadFlapCount { flaps: Size }
+
+pub BadFlapCount is Shown {
+  fn text(self) -> Text { "a wheel has 2 to {max_flaps} flaps, not {@flaps}" }
+}
+
+// Takes one character for each flap, in the order that they fall. A character may be repeated.
+pub fn Alphabet.new(characters: Str) -> Alphabet fails BadFlapCount {
+  flaps = characters.char_list()
+  if not 2 <= flaps.size <= max_flaps { fail BadFlapCount { flaps: flaps.size } }
+  Alphabet { flaps }
+}
+
+// Returns the first flap that shows a character.
+pub fn Alphabet.find(self, character: Char) -> u8? {
+  claim (result is not none) == @flaps.has(character)
+  claim if result is some(flap) { flap < @flaps.size and @flaps[flap] == character }
+
+  u8(try @flaps.find(character))
+}
+
+// Returns the flap that shows once `steps` more have fallen, for less than one lap.
+pub fn Alphabet.after(self, flap: Size, steps: Size) -> u8 {
+  require flap < @flaps.size, steps < @flaps.size
+  claim result < @flaps.size
+
+  ahead = flap + steps
+  u8(if ahead < @flaps.size { ahead } else { ahead - @flaps.size })
+}
+
+// Counts the steps forward from one flap to the nearest that has the same character as `target`.
+pub fn Alphabet.distance(self, from: u8, target: u8) -> u8 {
+  require from < @flaps.size, target < @flaps.size
+  claim @is_nearest(from, result, @flaps[target])
+
+  wanted = @flaps[target]
+  for flap in Int(from)..@flaps.size {
+    if @flaps[flap] == wanted { return u8(flap - from) }
+  }
+
+  for flap in 0..Int(target) {
+    if @flaps[flap] == wanted { return u8(@flaps.size - from + flap) }
+  }
+
+  u8(@flaps.size - from + target)
+}
+
+// Whether a wheel that starts at `from` first shows the character after exactly `steps` flaps.
+pub spec fn Alphabet.is_nearest(self, from: Int, steps: Int, character: Char) -> Bool {
+  0 <= steps < @flaps.size and every flap, shown in @flaps {
+    ahead = if flap >= from { flap - from } else { flap + @flaps.size - from }
+    if ahead <= steps { (shown == character) == (ahead == steps) }
+  }
+}
