@@ -1,0 +1,86 @@
+// What the driver knows about one wheel, and how each reading of the home sensor corrects it.
+
+import ./alphabet { Alphabet }
+
+pub type Mode =
+  | unread   // Nothing is known until the sensor is read.
+  | seeking  // The count can't be trusted until home comes around.
+  | counting
+  | jammed
+
+// This is eight bytes. Wheels share their alphabets, so each method is passed the one it needs.
+pub type Wheel {
+  pub readonly alphabet_index: u8,
+  // The flap that shows at home.
+  pub readonly offset: u8 = 0,
+  // The flaps that have fallen since home.
+  pub readonly count: u8 = 0,
+  // Any one of the flaps that have the requested character.
+  pub readonly target: u8 = 0,
+  // The distance to the nearest of those flaps, which is kept so that a step needs no search.
+  pub readonly to_go: u8 = 0,
+  // The pulses that have gone wrong since the last whole lap. Too many mean a jam.
+  strikes: u8 = 0,
+  pub readonly mode: Mode = :unread,
+  // Whether the sensor has to be read before the fields above are up to date.
+  pub readonly needs_reading: Bool = true,
+}
+
+pub fn Wheel.new(alphabet_index: u8) -> Wheel { Wheel { alphabet_index } }
+
+// Returns the flap that's showing, if the count is right.
+pub fn Wheel.flap(self, alphabet: Alphabet) -> u8 { alphabet.after(@offset, @count) }
+
+pub fn Wheel.has_landed(self) -> Bool { @mode is :counting and @to_go == 0 and not @needs_reading }
+
+pub fn Wheel.aim(edit self, alphabet: Alphabet, target: u8) {
+  @target = target
+  @to_go = alphabet.distance(@flap(alphabet), target)
+}
+
+// A pulse isn't counted until the sensor has had its say.
+pub fn Wheel.note_pulse(edit self) { @needs_reading = true }
+
+// Takes the first reading, or the one after a pulse. A wheel survives `patience` strikes.
+pub fn Wheel.note_reading(edit self, alphabet: Alphabet, is_home: Bool, patience: u8) {
+  @needs_reading = false
+  is_home_due = @count == alphabet.flaps.size - 1
+
+  if @mode is :unread {
+    if is_home { @count_from_home(alphabet) } else { @seek_home(alphabet) }
+  } else if is_home {
+    // Home is early if the wheel never left it, or has gained flaps. One that did that on every lap
+    // would never reach its target, so it has to count against the wheel.
+    is_early = @mode is :counting and not is_home_due
+    @count_from_home(alphabet)
+    if is_early { @strike(patience) } else { @strikes = 0 }
+  } else if not is_home_due {
+    @count += 1
+
+    // There's nothing to go if a new request named the flap that this pulse was leaving.
+    if @to_go > 0 { @to_go -= 1 } else { @aim(alphabet, @target) }
+  } else if @mode is :counting {
+    // Home is probably just ahead, but it may have slipped by unseen, so allow a whole lap.
+    @seek_home(alphabet)
+  } else {
+    @strike(patience)
+  }
+}
+
+fn Wheel.count_from_home(edit self, alphabet: Alphabet) {
+  @mode = :counting
+  @count = 0
+  @aim(alphabet, @target)
+}
+
+// Supposes the worst, which is that home has only just passed.
+fn Wheel.seek_home(edit self, alphabet: Alphabet) {
+  @mode = :seeking
+  @count = 1
+  @strikes = 0
+  @aim(alphabet, @target)
+}
+
+fn Wheel.strike(edit self, patience: u8) {
+  if @strikes < patience { @strikes += 1 } else { @mode = :jammed }
+}
