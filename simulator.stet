@@ -4,7 +4,7 @@
 
 pub module
 
-import ./splitflap { Alphabet, Hardware }
+import ./splitflap { Alphabet, Board, Hardware }
 
 pub type Sensor = working | stuck_on | stuck_off
 
@@ -54,6 +54,19 @@ pub fn Rig.settle(edit self) {
   }
 
   @moving.clear()
+}
+
+// Runs a board for the time of one flap, and returns the wheels that it pulsed.
+pub fn Rig.step(edit self, edit board: Board) -> ignorable List<Size> {
+  with Hardware = edit self { board.tick() }
+  pulsed = @moving
+  @settle()
+  pulsed
+}
+
+// Runs a board until every wheel has landed or jammed.
+pub fn Rig.run(edit self, edit board: Board) {
+  while not board.is_idle() { @step(edit board) }
 }
 
 // Makes a wheel's next pulses drop no flap.

@@ -3,10 +3,11 @@
 
 pub module
 
-import ./driver/alphabet
+import ./driver/alphabet as alphabets
+import ./driver/wheel { Wheel }
 
-pub type Alphabet = alphabet.Alphabet
-pub type BadFlapCount = alphabet.BadFlapCount
+pub type Alphabet = alphabets.Alphabet
+pub type BadFlapCount = alphabets.BadFlapCount
 
 // The motors and sensors. Wheels are numbered from 0, in the order that they were added.
 pub port Hardware {
@@ -18,4 +19,156 @@ pub port Hardware {
 
   // Whether a wheel stands at its home position. It's only asked while that wheel is still.
   is_home(wheel: Size) -> Bool
+}
+
+// Names a run of wheels that show one thing, such as a score. Use it only with its own board.
+pub type Field { index: Size }
+
+pub Field is Equal
+
+// The wheels of a field.
+type Span { first: Size, end: Size } where first <= end
+
+pub type MotorLimit = Size where it >= 1
+
+pub type Board {
+  pub readonly motor_limit: MotorLimit,
+  patience: u8,
+  alphabets: List<Alphabet> = [],
+  wheels: List<Wheel> = [],
+  spans: List<Span> = [],
+  // The fields that may have work to do, with the oldest request first.
+  queue: List<Field> = [],
+}
+
+// A wheel names its alphabet in one byte.
+const max_alphabets = 256
+
+pub data TooManyAlphabets {}
+
+pub TooManyAlphabets is Shown {
+  fn text(self) -> Text { "a board has at most {max_alphabets} different alphabets" }
+}
+
+// Widths and positions count characters, and a field's first position is 0.
+pub type BadText =
+  | wrong_width(wheels: Size, characters: Size)
+  | no_flap(position: Size, character: Char)
+
+pub BadText is Shown {
+  fn text(self) -> Text {
+    match self {
+      :wrong_width(wheels, characters) => "the text has {characters.with_noun("character", "characters")} for {wheels.with_noun("wheel", "wheels")}"
+      :no_flap(position, character) => "the wheel at position {position} has no '{character}'"
+    }
+  }
+}
+
+// `patience` is how many wasted pulses a wheel is forgiven before it's taken to be jammed.
+pub fn Board.new(motor_limit: MotorLimit, patience: u8 = 8) -> Board {
+  Board { motor_limit, patience }
+}
+
+// Adds one wheel for each alphabet. They will find home, and then go to their first character.
+pub fn Board.add_field(edit self, layout: [Alphabet]) -> Field fails TooManyAlphabets {
+  var unseen = List<Alphabet>()
+  for alphabet in layout {
+    if not @alphabets.has(alphabet) { unseen.push_unique(alphabet) }
+    if @alphabets.size + unseen.size > max_alphabets { fail TooManyAlphabets {} }
+  }
+
+  @alphabets.append(unseen)
+  first = @wheels.size
+  for alphabet in layout {
+    index = @alphabets.find(alphabet) else panic("the layout's alphabets were just added")
+    @wheels.push(Wheel.new(u8(index)))
+  }
+
+  field = Field { index: @spans.size }
+  @spans.push(Span { first, end: @wheels.size })
+  @queue.push(field)
+  field
+}
+
+// Asks for one character on each of a field's wheels, in place of any earlier request. Nothing
+// moves until `tick`.
+pub fn Board.show(edit self, field: Field, text: Str) fails BadText {
+  targets = @flaps_for(field, text.char_list())
+  first = @spans[field.index].first
+  var is_changed = false
+  for position, target in targets {
+    edit wheel = @wheels[first + position]
+    if wheel.target != target {
+      wheel.aim(@alphabets[wheel.alphabet_index], target)
+      is_changed = true
+    }
+  }
+
+  if is_changed { @enqueue(field) }
+}
+
+// Finds a flap for each character on its own wheel.
+fn Board.flaps_for(self, field: Field, characters: [Char]) -> List<u8> fails BadText {
+  Span { first, end } = @spans[field.index]
+  if characters.size != end - first { fail :wrong_width(end - first, characters.size) }
+
+  var flaps = List<u8>()
+  for position, character in characters {
+    flap = @alphabet_of(first + position).find(character) else fail :no_flap(position, character)
+    flaps.push(flap)
+  }
+
+  flaps
+}
+
+fn Board.alphabet_of(self, wheel: Size) -> read Alphabet {
+  @alphabets[@wheels[wheel].alphabet_index]
+}
+
+// A field that's already waiting or moving goes to the back too. Otherwise one that changed faster
+// than it could land would keep the motors forever.
+fn Board.enqueue(edit self, field: Field) {
+  if @queue.find(field) is some(place) { _ = @queue.remove(place) }
+  @queue.push(field)
+}
+
+// Whether every wheel has landed or jammed.
+pub fn Board.is_idle(self) -> Bool { @queue.is_empty() }
+
+// Reads the sensors of the wheels that moved, and starts the next flaps. Call it as often as you
+// like: it never waits, and does nothing while motors are running.
+pub fn Board.tick(edit self) uses Hardware {
+  if @is_idle() or Hardware.is_moving() { return }
+
+  var free_motors: Size = @motor_limit, place = 0
+  while place < @queue.size and free_motors > 0 {
+    span = @spans[@queue[place].index]
+    @read_sensors(span)
+    pulses = @pulse_wheels(span, free_motors)
+    free_motors -= pulses
+    if pulses == 0 { _ = @queue.remove(place) } else { place += 1 }
+  }
+}
+
+fn Board.read_sensors(edit self, span: Span) {
+  for number in span.first..span.end {
+    edit wheel = @wheels[number]
+    if wheel.needs_reading {
+      wheel.note_reading(@alphabets[wheel.alphabet_index], Hardware.is_home(number), @patience)
+    }
+  }
+}
+
+fn Board.pulse_wheels(edit self, span: Span, motors: Size) -> Size {
+  var pulses = 0
+  for number in span.first..span.end {
+    edit wheel = @wheels[number]
+    if pulses < motors and not wheel.has_landed() and wheel.mode is not :jammed {
+      Hardware.pulse(number)
+      wheel.note_pulse()
+      pulses += 1
+    }
+  }
+
+  pulses
 }
