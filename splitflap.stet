@@ -4,6 +4,7 @@
 pub module
 
 import ./driver/alphabet as alphabets
+import ./driver/pacing { Ration, Survey }
 import ./driver/wheel { Wheel }
 
 pub type Alphabet = alphabets.Alphabet
@@ -144,9 +145,19 @@ pub fn Board.tick(edit self) uses Hardware {
   while place < @queue.size and free_motors > 0 {
     span = @spans[@queue[place].index]
     @read_sensors(span)
-    pulses = @pulse_wheels(span, free_motors)
-    free_motors -= pulses
-    if pulses == 0 { _ = @queue.remove(place) } else { place += 1 }
+    survey = Survey.of(@wheels[span.first..span.end])
+    if survey.unfinished == 0 {
+      _ = @queue.remove(place)
+      continue
+    }
+
+    // A field holds all the motors that its landing will need, from its first flap. If it has to
+    // wait for them, so do the fields behind it, or small changes could keep a large one out.
+    motors = min(survey.unfinished, @motor_limit)
+    if motors > free_motors { return }
+    free_motors -= motors
+    @pulse_wheels(span, survey.ration(motors))
+    place += 1
   }
 }
 
@@ -159,16 +170,12 @@ fn Board.read_sensors(edit self, span: Span) {
   }
 }
 
-fn Board.pulse_wheels(edit self, span: Span, motors: Size) -> Size {
-  var pulses = 0
+fn Board.pulse_wheels(edit self, span: Span, take ration: Ration) {
   for number in span.first..span.end {
     edit wheel = @wheels[number]
-    if pulses < motors and not wheel.has_landed() and wheel.mode is not :jammed {
+    if ration.grant(wheel.lag()) {
       Hardware.pulse(number)
       wheel.note_pulse()
-      pulses += 1
     }
   }
-
-  pulses
 }

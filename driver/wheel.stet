@@ -1,6 +1,6 @@
 // What the driver knows about one wheel, and how each reading of the home sensor corrects it.
 
-import ./alphabet { Alphabet }
+import ./alphabet { Alphabet, max_flaps }
 
 pub type Mode =
   | unread   // Nothing is known until the sensor is read.
@@ -32,6 +32,16 @@ pub fn Wheel.new(alphabet_index: u8) -> Wheel { Wheel { alphabet_index } }
 pub fn Wheel.flap(self, alphabet: Alphabet) -> u8 { alphabet.after(@offset, @count) }
 
 pub fn Wheel.has_landed(self) -> Bool { @mode is :counting and @to_go == 0 and not @needs_reading }
+
+// Returns how many pulses the wheel still needs. One that hasn't found home could need any number,
+// so it ranks behind every wheel that has.
+pub fn Wheel.lag(self) -> Size {
+  match @mode {
+    :counting => @to_go
+    :unread | :seeking => max_flaps
+    :jammed => 0
+  }
+}
 
 pub fn Wheel.aim(edit self, alphabet: Alphabet, target: u8) {
   @target = target

@@ -1,0 +1,53 @@
+// Chooses which of a field's wheels move in a tick, so that they all land together.
+//
+// The wheels with the furthest to go move first, and each other wheel joins them when they have
+// come level with it. No plan is kept between ticks, so a missed flap or a new request can't spoil
+// one.
+
+import ./wheel { Wheel }
+
+pub data Survey {
+  // How many wheels have yet to land.
+  unfinished: Size = 0,
+  // The largest lag of any wheel, and how many wheels have it.
+  longest_lag: Size = 0,
+  laggards: Size = 0,
+}
+
+pub fn Survey.of(wheels: [Wheel]) -> Survey {
+  var unfinished = 0, longest_lag = 0, laggards = 0
+  for wheel in wheels {
+    lag = wheel.lag()
+    unfinished += Int(lag > 0)
+    if lag > longest_lag { (longest_lag, laggards) = (lag, 0) }
+    laggards += Int(lag == longest_lag)
+  }
+
+  Survey { unfinished, longest_lag, laggards }
+}
+
+// The motors that a field has left to hand out in this tick.
+pub type Ration { longest_lag: Size, for_laggards: Size, for_runners_up: Size }
+
+pub fn Survey.ration(self, motors: Size) -> Ration {
+  for_laggards = min(@laggards, motors)
+
+  // With too few motors the wheels take turns, and those that are one flap ahead use what the
+  // laggards leave. They mustn't use it for their last flap, which would land them early.
+  takes_turns = @unfinished > motors and @longest_lag > 2
+  for_runners_up = if takes_turns { motors - for_laggards } else { 0 }
+  Ration { longest_lag: @longest_lag, for_laggards, for_runners_up }
+}
+
+// Says whether a wheel with this lag gets a motor.
+pub fn Ration.grant(edit self, lag: Size) -> Bool {
+  if lag == @longest_lag and @for_laggards > 0 {
+    @for_laggards -= 1
+    true
+  } else if lag == @longest_lag - 1 and @for_runners_up > 0 {
+    @for_runners_up -= 1
+    true
+  } else {
+    false
+  }
+}

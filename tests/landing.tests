@@ -1,0 +1,70 @@
+import ./ground { Ground, digits }
+
+test "starts are staggered so that a score lands in one tick" {
+  var ground = Ground.new(3)
+  score = ground.add_field([digits; 4])
+  expect ground.change(score, "2705") == [".....##", "#######", ".......", "..#####"]
+}
+
+test "with too few motors, wheels take turns and save their last flaps for the end" {
+  var ground = Ground.new(2)
+  score = ground.add_field([digits; 4])
+  expect ground.change(score, "3331") == ["##.#.", "#.##.", ".##.#", "....#"]
+}
+
+test "fields move side by side if there are motors for both landings" {
+  var ground = Ground.new(4)
+  score = ground.add_field([digits; 2])
+  clock = ground.add_field([digits; 2])
+  ground.board.show(score, "41")
+  expect ground.change(clock, "12") == ["####", "...#", ".#..", "##.."]
+}
+
+test "otherwise they go in the order that they were asked for" {
+  var ground = Ground.new(3)
+  period = ground.add_field([digits])
+  clock = ground.add_field([digits; 2])
+  score = ground.add_field([digits; 2])
+  ground.board.show(score, "31")
+  ground.board.show(clock, "12")
+  ground.board.show(score, "31")  // Asking again doesn't cost the score its place.
+  expect ground.change(period, "1") == ["...#.", "....#", "...##", "###..", "..#.."]
+}
+
+test "a field that never stops changing doesn't starve another" {
+  var ground = Ground.new(2)
+  clock = ground.add_field([digits])
+  score = ground.add_field([digits; 2])
+  ground.board.show(clock, "9")
+  ground.board.show(score, "35")
+  for tick in 0..5 {
+    ground.board.show(clock, "{tick + 3}")
+    ground.step()
+  }
+
+  expect ground.rig.text().ends_with("35")
+}
+
+type Digit = Int where 0 <= it <= 9
+type Motors = Int where 1 <= it <= 6
+
+test "any score lands in as few ticks as the limit allows" (score: List<Digit>, motors: Motors) {
+  var ground = Ground.new(motors)
+  field = ground.add_field(List<Str>.filled(score.size, digits))
+  rows = ground.change(field, score.map(digit => "{digit}").join(""))
+  for wheel, digit in score { expect rows[wheel].count("#") == digit }
+
+  landings = rows.filter_map(row => row.find_last('#')).sorted()
+  [first, ..] = landings else return
+  ticks = rows[0].size
+  landing_ticks = landings.size.ceil_div(motors)
+  expect ticks - first == landing_ticks
+
+  furthest = score.max() else panic("a wheel moved")
+  if landings.size <= motors {
+    expect ticks == furthest and not rows.any(row => row.contains("#."))
+  } else {
+    // Until the landing, each tick either uses every motor or moves all the furthest wheels.
+    expect ticks <= furthest + (score.sum() - furthest).ceil_div(motors)
+  }
+}
