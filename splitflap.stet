@@ -179,3 +179,48 @@ fn Board.pulse_wheels(edit self, span: Span, take ration: Ration) {
     }
   }
 }
+
+// A wheel is `pending` from a request until it lands, whether it's turning or waiting its turn.
+pub type Status = pending | landed | jammed
+
+pub fn Board.status(self, wheel: Size) -> Status {
+  require wheel < @wheels.size
+
+  if @wheels[wheel].mode is :jammed { return :jammed }
+  if @wheels[wheel].has_landed() { :landed } else { :pending }
+}
+
+// Whether a field shows all of its latest text. One with a jammed wheel doesn't.
+pub fn Board.has_landed(self, field: Field) -> Bool {
+  Span { first, end } = @spans[field.index]
+  @wheels[first..end].all(wheel => wheel.has_landed())
+}
+
+// Returns the numbers of a field's wheels, in the order of its text.
+pub fn Board.wheels_of(self, field: Field) -> List<Size> {
+  Span { first, end } = @spans[field.index]
+  List<Size>.filled_by(end - first, position => first + position)
+}
+
+// Returns the wheels that have been switched off. Each stays off until `rehome`.
+pub fn Board.jammed_wheels(self) -> List<Size> {
+  var jammed = List<Size>()
+  for number, wheel in @wheels {
+    if wheel.mode is :jammed { jammed.push(number) }
+  }
+
+  jammed
+}
+
+// Sends a wheel to find home, and then on to its latest character. Use it once a jam is cleared, or
+// for a wheel that may have missed a flap since it last passed home.
+pub fn Board.rehome(edit self, wheel: Size) {
+  require wheel < @wheels.size
+
+  @wheels[wheel].forget_position()
+  @enqueue(@field_of(wheel))
+}
+
+fn Board.field_of(self, wheel: Size) -> Field {
+  Field { index: @spans.partition_point(span => span.end <= wheel) }
+}

@@ -48,6 +48,13 @@ pub fn Wheel.aim(edit self, alphabet: Alphabet, target: u8) {
   @to_go = alphabet.distance(@flap(alphabet), target)
 }
 
+// Drops the count, and any jam, but keeps the request.
+pub fn Wheel.forget_position(edit self) {
+  @mode = :unread
+  @strikes = 0
+  @needs_reading = true
+}
+
 // A pulse isn't counted until the sensor has had its say.
 pub fn Wheel.note_pulse(edit self) { @needs_reading = true }
 
