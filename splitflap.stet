@@ -224,3 +224,64 @@ pub fn Board.rehome(edit self, wheel: Size) {
 fn Board.field_of(self, wheel: Size) -> Field {
   Field { index: @spans.partition_point(span => span.end <= wheel) }
 }
+
+pub type BadSighting = not_landed | no_flap(Char)
+
+pub BadSighting is Shown {
+  fn text(self) -> Text {
+    match self {
+      :not_landed => "the wheel hasn't landed"
+      :no_flap(character) => "the wheel has no '{character}'"
+    }
+  }
+}
+
+// An offset is `ambiguous` if the character that was seen has a duplicate that fits as well.
+pub type Calibration = certain | ambiguous
+
+// Learns a landed wheel's offset from the character that it really shows, and sends it on to the
+// one that was asked for. If that's ambiguous, show another character and report again.
+//
+// A flap that was missed since home would be learned as part of the offset, so `rehome` a wheel
+// that used to be right before you resort to this.
+pub fn Board.learn_offset(edit self, wheel: Size, seen: Char) -> Calibration fails BadSighting {
+  require wheel < @wheels.size
+
+  if not @wheels[wheel].has_landed() { fail :not_landed }
+  alphabet = @alphabet_of(wheel)
+  flap = alphabet.find(seen) else fail :no_flap(seen)
+  is_certain = alphabet.is_landmark(flap)
+  @change_offset(wheel, @wheels[wheel].offset_to_explain(alphabet, flap))
+  if is_certain { :certain } else { :ambiguous }
+}
+
+// Returns the number of the flap that shows at home, which is 0 until it's learned or set.
+pub fn Board.offset(self, wheel: Size) -> u8 {
+  require wheel < @wheels.size
+
+  @wheels[wheel].offset
+}
+
+pub data BadOffset { offset: Int, flaps: Size }
+
+pub BadOffset is Shown {
+  fn text(self) -> Text {
+    "a wheel of {@flaps} flaps can't have an offset of {@offset}"
+  }
+}
+
+// Restores an offset that was saved from `offset`.
+pub fn Board.set_offset(edit self, wheel: Size, offset: Int) fails BadOffset {
+  require wheel < @wheels.size
+
+  flaps = @alphabet_of(wheel).flaps.size
+  if not 0 <= offset < flaps { fail BadOffset { offset, flaps } }
+  @change_offset(wheel, u8(offset))
+}
+
+fn Board.change_offset(edit self, number: Size, offset: u8) {
+  edit wheel = @wheels[number]
+  if wheel.offset == offset { return }
+  wheel.set_offset(@alphabets[wheel.alphabet_index], offset)
+  @enqueue(@field_of(number))
+}

@@ -52,6 +52,21 @@ pub fn Alphabet.distance(self, from: u8, target: u8) -> u8 {
   u8(@flaps.size - from + target)
 }
 
+// Whether seeing this flap's character tells you all that will follow it. That's so if the
+// character is unique, or if the alphabet just repeats itself from each duplicate.
+pub fn Alphabet.is_landmark(self, flap: u8) -> Bool {
+  require flap < @flaps.size
+
+  for other, character in @flaps {
+    if character != @flaps[flap] { continue }
+    for steps in 1..@flaps.size {
+      if @flaps[@after(other, steps)] != @flaps[@after(flap, steps)] { return false }
+    }
+  }
+
+  true
+}
+
 // Whether a wheel that starts at `from` first shows the character after exactly `steps` flaps.
 pub spec fn Alphabet.is_nearest(self, from: Int, steps: Int, character: Char) -> Bool {
   0 <= steps < @flaps.size and every flap, shown in @flaps {

@@ -48,6 +48,20 @@ pub fn Wheel.aim(edit self, alphabet: Alphabet, target: u8) {
   @to_go = alphabet.distance(@flap(alphabet), target)
 }
 
+pub fn Wheel.set_offset(edit self, alphabet: Alphabet, offset: u8) {
+  @offset = offset
+  @aim(alphabet, @target)
+}
+
+// Returns an offset with which the wheel would now show the character of flap `seen`.
+//
+// With duplicates there are several, and this is the first one forward of the current offset. The
+// true offset fits every sighting, so it's never passed over, and repeated sightings close in on it
+// with no history to store.
+pub fn Wheel.offset_to_explain(self, alphabet: Alphabet, seen: u8) -> u8 {
+  alphabet.after(@offset, alphabet.distance(@flap(alphabet), seen))
+}
+
 // Drops the count, and any jam, but keeps the request.
 pub fn Wheel.forget_position(edit self) {
   @mode = :unread
