@@ -141,7 +141,7 @@ pub fn Board.is_idle(self) -> Bool { @queue.is_empty() }
 pub fn Board.tick(edit self) uses Hardware {
   if @is_idle() or Hardware.is_moving() { return }
 
-  var free_motors: Size = @motor_limit, place = 0
+  var free_motors: Size = @motor_limit, place = 0, ticks_held: Size = 0
   while place < @queue.size and free_motors > 0 {
     span = @spans[@queue[place].index]
     @read_sensors(span)
@@ -154,9 +154,18 @@ pub fn Board.tick(edit self) uses Hardware {
     // A field holds all the motors that its landing will need, from its first flap. If it has to
     // wait for them, so do the fields behind it, or small changes could keep a large one out.
     motors = min(survey.unfinished, @motor_limit)
-    if motors > free_motors { return }
+    if motors > free_motors {
+      // It can still set off, if its later wheels aren't due until the fields ahead have landed.
+      if survey.motors_within(@wheels[span.first..span.end], ticks_held) <= free_motors {
+        @pulse_wheels(span, survey, survey.laggards)
+      }
+
+      return
+    }
+
     free_motors -= motors
-    @pulse_wheels(span, survey.ration(motors))
+    ticks_held = max(ticks_held, survey.longest_lag)
+    @pulse_wheels(span, survey, motors)
     place += 1
   }
 }
@@ -170,7 +179,8 @@ fn Board.read_sensors(edit self, span: Span) {
   }
 }
 
-fn Board.pulse_wheels(edit self, span: Span, take ration: Ration) {
+fn Board.pulse_wheels(edit self, span: Span, survey: Survey, motors: Size) {
+  var ration = survey.ration(motors)
   for number in span.first..span.end {
     edit wheel = @wheels[number]
     if ration.grant(wheel.lag()) {

@@ -26,6 +26,11 @@ pub fn Survey.of(wheels: [Wheel]) -> Survey {
   Survey { unfinished, longest_lag, laggards }
 }
 
+// Counts the wheels that will have started within some ticks, if the laggards start now.
+pub fn Survey.motors_within(self, wheels: [Wheel], ticks: Size) -> Int {
+  @laggards + wheels.count(wheel => max(@longest_lag - ticks, 0) < wheel.lag() < @longest_lag)
+}
+
 // The motors that a field has left to hand out in this tick.
 pub type Ration { longest_lag: Size, for_laggards: Size, for_runners_up: Size }
 

@@ -28,7 +28,15 @@ test "otherwise they go in the order that they were asked for" {
   ground.board.show(score, "31")
   ground.board.show(clock, "12")
   ground.board.show(score, "31")  // Asking again doesn't cost the score its place.
-  expect ground.change(period, "1") == ["...#.", "....#", "...##", "###..", "..#.."]
+  expect ground.change(period, "1") == ["...#", "...#", "..##", "###.", "..#."]
+}
+
+test "a field sets off early, but only when it won't have to stop again" {
+  var ground = Ground.new(3)
+  score = ground.add_field([digits; 2])
+  clock = ground.add_field([digits; 2])
+  ground.board.show(score, "55")
+  expect ground.change(clock, "52") == ["#####..", "#####..", "..#####", ".....##"]
 }
 
 test "a field that never stops changing doesn't starve another" {
@@ -66,5 +74,22 @@ test "any score lands in as few ticks as the limit allows" (score: List<Digit>, 
   } else {
     // Until the landing, each tick either uses every motor or moves all the furthest wheels.
     expect ticks <= furthest + (score.sum() - furthest).ceil_div(motors)
+  }
+}
+
+test "fields that share the motors each land together" (scores: List<[Digit; 3]>, motors: Motors) {
+  var ground = Ground.new(motors)
+  for score in scores {
+    field = ground.add_field([digits; 3])
+    ground.board.show(field, score.map(digit => "{digit}").join(""))
+  }
+
+  for rows in ground.run().chunks(3) {
+    landings = Set.of(rows.filter_map(row => row.find_last('#')))
+    moved = rows.count(row => row.contains("#"))
+    expect landings.size == moved.ceil_div(motors)
+    if moved <= motors {
+      expect not rows.any(row => row.trim_chars(".").contains("."))
+    }
   }
 }

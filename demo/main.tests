@@ -1,0 +1,11 @@
+import system { FakeLog, FakeStdout }
+
+test "the slipped wheel lands with its neighbor, the jam is reported, and the match is drawn" {
+  var stdout = FakeStdout.new()
+  code = with Console = edit stdout, Log = FakeLog.new() { main() }
+  printed = stdout.out.utf8_lossy()
+  expect code == 0
+  expect printed.contains("HOME [ ][1]  AWAY [ ][3]  [1][S][T]  *\n  HOME [1][2]")
+  expect printed.contains("the wheel at position 3 has no 'E'") and printed.contains("Jammed: [3]")
+  expect printed.ends_with("HOME [2][0]  AWAY [2][0]  [2][N][D]  *\n")
+}
