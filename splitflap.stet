@@ -4,7 +4,7 @@
 pub module
 
 import ./driver/alphabet as alphabets
-import ./driver/pacing { Ration, Survey }
+import ./driver/pacing { Survey }
 import ./driver/wheel { Wheel }
 
 pub type Alphabet = alphabets.Alphabet
@@ -41,6 +41,7 @@ pub type Board {
   // The fields that may have work to do, with the oldest request first.
   queue: List<Field> = [],
 }
+  claim every pub method { @motor_limit == old @motor_limit }
 
 // A wheel names its alphabet in one byte.
 const max_alphabets = 256
@@ -59,7 +60,7 @@ pub type BadText =
 pub BadText is Shown {
   fn text(self) -> Text {
     match self {
-      :wrong_width(wheels, characters) => "the text has {characters.with_noun("character", "characters")} for {wheels.with_noun("wheel", "wheels")}"
+      :wrong_width(wheels, characters) => "the text's width is {characters}, not {wheels}"
       :no_flap(position, character) => "the wheel at position {position} has no '{character}'"
     }
   }
@@ -139,10 +140,18 @@ pub fn Board.is_idle(self) -> Bool { @queue.is_empty() }
 // Reads the sensors of the wheels that moved, and starts the next flaps. Call it as often as you
 // like: it never waits, and does nothing while motors are running.
 pub fn Board.tick(edit self) uses Hardware {
+  // Motors start only when all have stopped, and then no more than the limit.
+  claim before Hardware.pulse(_) { last Hardware.is_moving returned false }
+  claim Hardware.pulse.calls.size <= old @motor_limit
+
+  claim terminates
+
   if @is_idle() or Hardware.is_moving() { return }
 
   var free_motors: Size = @motor_limit, place = 0, ticks_held: Size = 0
   while place < @queue.size and free_motors > 0 {
+    invariant Hardware.pulse.calls.size + free_motors <= @motor_limit
+
     span = @spans[@queue[place].index]
     @read_sensors(span)
     survey = Survey.of(@wheels[span.first..span.end])
@@ -180,8 +189,12 @@ fn Board.read_sensors(edit self, span: Span) {
 }
 
 fn Board.pulse_wheels(edit self, span: Span, survey: Survey, motors: Size) {
+  claim Hardware.pulse.calls.size <= motors
+
   var ration = survey.ration(motors)
   for number in span.first..span.end {
+    invariant Hardware.pulse.calls.size + ration.motors_left() <= motors
+
     edit wheel = @wheels[number]
     if ration.grant(wheel.lag()) {
       Hardware.pulse(number)

@@ -56,3 +56,5 @@ pub fn Ration.grant(edit self, lag: Size) -> Bool {
     false
   }
 }
+
+pub spec fn Ration.motors_left(self) -> Int { @for_laggards + @for_runners_up }
