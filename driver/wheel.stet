@@ -44,6 +44,8 @@ pub fn Wheel.lag(self) -> Size {
 }
 
 pub fn Wheel.aim(edit self, alphabet: Alphabet, target: u8) {
+  claim @fits(alphabet)
+
   @target = target
   @to_go = alphabet.distance(@flap(alphabet), target)
 }
@@ -74,6 +76,12 @@ pub fn Wheel.note_pulse(edit self) { @needs_reading = true }
 
 // Takes the first reading, or the one after a pulse. A wheel survives `patience` strikes.
 pub fn Wheel.note_reading(edit self, alphabet: Alphabet, is_home: Bool, patience: u8) {
+  claim if (old self).fits(alphabet) { @fits(alphabet) }
+  claim @has_same_setup(old self) and not @needs_reading
+
+  // Whatever was missed, the count is right again at home.
+  claim if is_home { @count == 0 and @mode is :counting | :jammed }
+
   @needs_reading = false
   is_home_due = @count == alphabet.flaps.size - 1
 
@@ -114,4 +122,19 @@ fn Wheel.seek_home(edit self, alphabet: Alphabet) {
 
 fn Wheel.strike(edit self, patience: u8) {
   if @strikes < patience { @strikes += 1 } else { @mode = :jammed }
+}
+
+// The wheel's numbers are in range, and `to_go` leads to the nearest flap with its character.
+pub spec fn Wheel.fits(self, alphabet: Alphabet) -> Bool {
+  flaps = alphabet.flaps
+  ahead = Int(@offset) + @count
+  flap = if ahead < flaps.size { ahead } else { ahead - flaps.size }
+  @offset < flaps.size
+    and @count < flaps.size
+    and @target < flaps.size
+    and alphabet.is_nearest(flap, @to_go, flaps[@target])
+}
+
+pub spec fn Wheel.has_same_setup(self, other: Wheel) -> Bool {
+  @alphabet_index == other.alphabet_index and @offset == other.offset and @target == other.target
 }
