@@ -41,6 +41,10 @@ pub type Board {
   // The fields that may have work to do, with the oldest request first.
   queue: List<Field> = [],
 }
+  claim every wheel in @wheels {
+    wheel.alphabet_index < @alphabets.size and wheel.fits(@alphabets[wheel.alphabet_index])
+  }
+  claim every span in @spans { span.end <= @wheels.size }
   claim every pub method { @motor_limit == old @motor_limit }
 
 // A wheel names its alphabet in one byte.
@@ -94,11 +98,37 @@ pub fn Board.add_field(edit self, layout: [Alphabet]) -> Field fails TooManyAlph
 
 // Asks for one character on each of a field's wheels, in place of any earlier request. Nothing
 // moves until `tick`.
-pub fn Board.show(edit self, field: Field, text: Str) fails BadText {
+pub fn Board.show(edit self, field: Field, text: Str) fails BadText uses nothing {
+  spec span = old @spans[field.index]
+  spec characters = text.char_list()
+
+  claim succeeds == (old self).can_show(span, characters)
+  claim if fails { identical(self, old self) }
+  claim if succeeds {
+    every number in 0..@wheels.size {
+      @requested(number)
+        == if span.first <= number < span.end {
+          characters[number - span.first]
+        } else {
+          (old self).requested(number)
+        }
+    }
+  }
+
   targets = @flaps_for(field, text.char_list())
   first = @spans[field.index].first
   var is_changed = false
   for position, target in targets {
+    invariant every number, each in @wheels {
+      each.alphabet_index == (old @wheels)[number].alphabet_index
+        and each.target
+          == if first <= number < first + position {
+            targets[number - first]
+          } else {
+            (old @wheels)[number].target
+          }
+    }
+
     edit wheel = @wheels[first + position]
     if wheel.target != target {
       wheel.aim(@alphabets[wheel.alphabet_index], target)
@@ -144,6 +174,7 @@ pub fn Board.tick(edit self) uses Hardware {
   claim before Hardware.pulse(_) { last Hardware.is_moving returned false }
   claim Hardware.pulse.calls.size <= old @motor_limit
 
+  claim every number in 0..@wheels.size { @requested(number) == (old self).requested(number) }
   claim terminates
 
   if @is_idle() or Hardware.is_moving() { return }
@@ -307,4 +338,17 @@ fn Board.change_offset(edit self, number: Size, offset: u8) {
   if wheel.offset == offset { return }
   wheel.set_offset(@alphabets[wheel.alphabet_index], offset)
   @enqueue(@field_of(number))
+}
+
+// The claims above are written in these terms.
+
+spec fn Board.flaps_of(self, number: Int) -> [Char] {
+  @alphabets[@wheels[number].alphabet_index].flaps
+}
+
+spec fn Board.requested(self, number: Int) -> Char { @flaps_of(number)[@wheels[number].target] }
+
+spec fn Board.can_show(self, span: Span, characters: [Char]) -> Bool {
+  characters.size == span.end - span.first
+    and every position, character in characters { @flaps_of(span.first + position).has(character) }
 }
