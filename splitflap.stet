@@ -44,7 +44,21 @@ pub type Board {
   claim every wheel in @wheels {
     wheel.alphabet_index < @alphabets.size and wheel.fits(@alphabets[wheel.alphabet_index])
   }
-  claim every span in @spans { span.end <= @wheels.size }
+
+  // The fields divide up the wheels, in order.
+  claim @wheels.size == (@spans.last()?.end else 0)
+  claim every index, span in @spans {
+    span.first == (if index == 0 { 0 } else { @spans[index - 1].end }) and span.end <= @wheels.size
+  }
+  claim every later in 0..@spans.size {
+    every earlier in 0..later { @spans[earlier].end <= @spans[later].first }
+  }
+
+  // No wheel is forgotten before it has landed or jammed.
+  claim every index, span in @spans {
+    @queue.has(Field { index })
+      or every number in span.first..span.end { @wheels[number].is_finished() }
+  }
   claim every pub method { @motor_limit == old @motor_limit }
 
 // A wheel names its alphabet in one byte.
@@ -136,7 +150,7 @@ pub fn Board.show(edit self, field: Field, text: Str) fails BadText uses nothing
     }
   }
 
-  if is_changed { @enqueue(field) }
+  if is_changed { enqueue(edit @queue, field) }
 }
 
 // Finds a flap for each character on its own wheel.
@@ -159,13 +173,24 @@ fn Board.alphabet_of(self, wheel: Size) -> read Alphabet {
 
 // A field that's already waiting or moving goes to the back too. Otherwise one that changed faster
 // than it could land would keep the motors forever.
-fn Board.enqueue(edit self, field: Field) {
-  if @queue.find(field) is some(place) { _ = @queue.remove(place) }
-  @queue.push(field)
+fn enqueue(edit queue: List<Field>, field: Field) {
+  claim every other: Field {
+    queue.has(other) == (other == field or (old queue).has(other))
+  }
+
+  if queue.find(field) is some(place) { _ = queue.remove(place) }
+  queue.push(field)
 }
 
 // Whether every wheel has landed or jammed.
-pub fn Board.is_idle(self) -> Bool { @queue.is_empty() }
+pub fn Board.is_idle(self) -> Bool {
+  claim if result {
+    every number, wheel in @wheels { wheel.mode is :jammed or @is_counted_correct(number) }
+  }
+
+  proof idle_fields_are_finished(self, @spans.size)
+  @queue.is_empty()
+}
 
 // Reads the sensors of the wheels that moved, and starts the next flaps. Call it as often as you
 // like: it never waits, and does nothing while motors are running.
@@ -174,7 +199,7 @@ pub fn Board.tick(edit self) uses Hardware {
   claim before Hardware.pulse(_) { last Hardware.is_moving returned false }
   claim Hardware.pulse.calls.size <= old @motor_limit
 
-  claim every number in 0..@wheels.size { @requested(number) == (old self).requested(number) }
+  claim @has_same_setup(old self)
   claim terminates
 
   if @is_idle() or Hardware.is_moving() { return }
@@ -211,6 +236,9 @@ pub fn Board.tick(edit self) uses Hardware {
 }
 
 fn Board.read_sensors(edit self, span: Span) {
+  claim every number in span.first..span.end { not @wheels[number].needs_reading }
+  claim @has_same_setup(old self)
+
   for number in span.first..span.end {
     edit wheel = @wheels[number]
     if wheel.needs_reading {
@@ -220,7 +248,14 @@ fn Board.read_sensors(edit self, span: Span) {
 }
 
 fn Board.pulse_wheels(edit self, span: Span, survey: Survey, motors: Size) {
+  proved require survey.longest_lag > 0
   claim Hardware.pulse.calls.size <= motors
+  claim @has_same_setup(old self)
+
+  // A wheel that's known to be correct stays still, and so does a jammed one.
+  claim before Hardware.pulse(number) {
+    not (old self).is_counted_correct(number) and (old @wheels)[number].mode is not :jammed
+  }
 
   var ration = survey.ration(motors)
   for number in span.first..span.end {
@@ -271,11 +306,15 @@ pub fn Board.jammed_wheels(self) -> List<Size> {
 pub fn Board.rehome(edit self, wheel: Size) {
   require wheel < @wheels.size
 
+  enqueue(edit @queue, @field_of(wheel))
   @wheels[wheel].forget_position()
-  @enqueue(@field_of(wheel))
 }
 
 fn Board.field_of(self, wheel: Size) -> Field {
+  require wheel < @wheels.size
+  claim result.index < @spans.size
+    and @spans[result.index].first <= wheel < @spans[result.index].end
+
   Field { index: @spans.partition_point(span => span.end <= wheel) }
 }
 
@@ -334,10 +373,10 @@ pub fn Board.set_offset(edit self, wheel: Size, offset: Int) fails BadOffset {
 }
 
 fn Board.change_offset(edit self, number: Size, offset: u8) {
+  if @wheels[number].offset == offset { return }
+  enqueue(edit @queue, @field_of(number))
   edit wheel = @wheels[number]
-  if wheel.offset == offset { return }
   wheel.set_offset(@alphabets[wheel.alphabet_index], offset)
-  @enqueue(@field_of(number))
 }
 
 // The claims above are written in these terms.
@@ -351,4 +390,29 @@ spec fn Board.requested(self, number: Int) -> Char { @flaps_of(number)[@wheels[n
 spec fn Board.can_show(self, span: Span, characters: [Char]) -> Bool {
   characters.size == span.end - span.first
     and every position, character in characters { @flaps_of(span.first + position).has(character) }
+}
+
+// The wheel has counted every pulse since home, and that puts it on its requested character.
+spec fn Board.is_counted_correct(self, number: Int) -> Bool {
+  wheel = @wheels[number]
+  flaps = @flaps_of(number)
+  wheel.mode is :counting
+    and not wheel.needs_reading
+    and flaps[wheel.counted_flap(flaps.size)] == @requested(number)
+}
+
+// Every wheel has the same alphabet, offset and request on both boards.
+spec fn Board.has_same_setup(self, other: Board) -> Bool {
+  identical(@alphabets, other.alphabets)
+    and @wheels.size == other.wheels.size
+    and every number, wheel in @wheels { wheel.has_same_setup(other.wheels[number]) }
+}
+
+proof fn idle_fields_are_finished(board: Board, fields: Size) {
+  require fields <= board.spans.size
+  claim if board.queue.is_empty() and fields > 0 {
+    every number in 0..board.spans[fields - 1].end { board.wheels[number].is_finished() }
+  }
+
+  if fields > 0 { idle_fields_are_finished(board, fields - 1) }
 }

@@ -15,6 +15,9 @@ pub data Survey {
 }
 
 pub fn Survey.of(wheels: [Wheel]) -> Survey {
+  claim (result.unfinished == 0) == wheels.all(wheel => wheel.lag() == 0)
+  claim (result.unfinished == 0) == (result.longest_lag == 0)
+
   var unfinished = 0, longest_lag = 0, laggards = 0
   for wheel in wheels {
     lag = wheel.lag()

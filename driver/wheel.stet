@@ -28,6 +28,10 @@ pub type Wheel {
 
 pub fn Wheel.new(alphabet_index: u8) -> Wheel { Wheel { alphabet_index } }
 
+fn Wheel.is_in_range(self, alphabet: Alphabet) -> Bool {
+  @offset < alphabet.flaps.size and @count < alphabet.flaps.size and @target < alphabet.flaps.size
+}
+
 // Returns the flap that's showing, if the count is right.
 pub fn Wheel.flap(self, alphabet: Alphabet) -> u8 { alphabet.after(@offset, @count) }
 
@@ -44,6 +48,7 @@ pub fn Wheel.lag(self) -> Size {
 }
 
 pub fn Wheel.aim(edit self, alphabet: Alphabet, target: u8) {
+  require @is_in_range(alphabet), target < alphabet.flaps.size
   claim @fits(alphabet)
 
   @target = target
@@ -51,6 +56,8 @@ pub fn Wheel.aim(edit self, alphabet: Alphabet, target: u8) {
 }
 
 pub fn Wheel.set_offset(edit self, alphabet: Alphabet, offset: u8) {
+  require @is_in_range(alphabet), offset < alphabet.flaps.size
+
   @offset = offset
   @aim(alphabet, @target)
 }
@@ -76,6 +83,7 @@ pub fn Wheel.note_pulse(edit self) { @needs_reading = true }
 
 // Takes the first reading, or the one after a pulse. A wheel survives `patience` strikes.
 pub fn Wheel.note_reading(edit self, alphabet: Alphabet, is_home: Bool, patience: u8) {
+  require @is_in_range(alphabet)
   claim if (old self).fits(alphabet) { @fits(alphabet) }
   claim @has_same_setup(old self) and not @needs_reading
 
@@ -127,14 +135,21 @@ fn Wheel.strike(edit self, patience: u8) {
 // The wheel's numbers are in range, and `to_go` leads to the nearest flap with its character.
 pub spec fn Wheel.fits(self, alphabet: Alphabet) -> Bool {
   flaps = alphabet.flaps
-  ahead = Int(@offset) + @count
-  flap = if ahead < flaps.size { ahead } else { ahead - flaps.size }
   @offset < flaps.size
     and @count < flaps.size
     and @target < flaps.size
-    and alphabet.is_nearest(flap, @to_go, flaps[@target])
+    and alphabet.is_nearest(@counted_flap(flaps.size), @to_go, flaps[@target])
 }
 
 pub spec fn Wheel.has_same_setup(self, other: Wheel) -> Bool {
   @alphabet_index == other.alphabet_index and @offset == other.offset and @target == other.target
+}
+
+pub spec fn Wheel.counted_flap(self, lap: Int) -> Int {
+  ahead = Int(@offset) + @count
+  if ahead < lap { ahead } else { ahead - lap }
+}
+
+pub spec fn Wheel.is_finished(self) -> Bool {
+  not @needs_reading and (@mode is :jammed or (@mode is :counting and @to_go == 0))
 }
