@@ -74,3 +74,11 @@ pub spec fn Alphabet.is_nearest(self, from: Int, steps: Int, character: Char) ->
     if ahead <= steps { (shown == character) == (ahead == steps) }
   }
 }
+
+pub proof fn nearest_is_unique(alphabet: Alphabet, from: u8, a: u8, b: u8, character: Char) {
+  require from < alphabet.flaps.size
+  require alphabet.is_nearest(from, a, character), alphabet.is_nearest(from, b, character)
+  claim a == b
+
+  prove alphabet.flaps[alphabet.after(from, min(a, b))] == character
+}

@@ -1,6 +1,6 @@
 // What the driver knows about one wheel, and how each reading of the home sensor corrects it.
 
-import ./alphabet { Alphabet, max_flaps }
+import ./alphabet { Alphabet, max_flaps, nearest_is_unique }
 
 pub type Mode =
   | unread   // Nothing is known until the sensor is read.
@@ -86,6 +86,16 @@ pub fn Wheel.note_reading(edit self, alphabet: Alphabet, is_home: Bool, patience
   require @is_in_range(alphabet)
   claim if (old self).fits(alphabet) { @fits(alphabet) }
   claim @has_same_setup(old self) and not @needs_reading
+
+  // A pulse that the sensor agrees with brings the wheel one flap nearer.
+  spec was_home_due = old @count == alphabet.flaps.size - 1
+  claim if (old self).fits(alphabet) and old @mode is :counting and is_home == was_home_due {
+    old @to_go == 0 or @to_go == old @to_go - 1
+  } by {
+    if old @to_go > 0 {
+      nearest_is_unique(alphabet, @flap(alphabet), @to_go, old @to_go - 1, alphabet.flaps[@target])
+    }
+  }
 
   // Whatever was missed, the count is right again at home.
   claim if is_home { @count == 0 and @mode is :counting | :jammed }
