@@ -279,7 +279,7 @@ pub fn Board.status(self, wheel: Size) -> Status {
   if @wheels[wheel].has_landed() { :landed } else { :pending }
 }
 
-// Whether a field shows all of its latest text. One with a jammed wheel doesn't.
+// Whether a field shows its latest text, as far as the sensors can tell, with no wheel jammed.
 pub fn Board.has_landed(self, field: Field) -> Bool {
   Span { first, end } = @spans[field.index]
   @wheels[first..end].all(wheel => wheel.has_landed())
@@ -293,6 +293,8 @@ pub fn Board.wheels_of(self, field: Field) -> List<Size> {
 
 // Returns the wheels that have been switched off. Each stays off until `rehome`.
 pub fn Board.jammed_wheels(self) -> List<Size> {
+  claim every number, wheel in @wheels { result.has(number) == (wheel.mode is :jammed) }
+
   var jammed = List<Size>()
   for number, wheel in @wheels {
     if wheel.mode is :jammed { jammed.push(number) }

@@ -1,3 +1,4 @@
+import bytes
 import splitflap { Alphabet, Board, Hardware, TooManyAlphabets }
 import ./ground { Ground, digits }
 
@@ -85,3 +86,12 @@ test "a board has 256 different alphabets, on any number of wheels" {
   _ = board.add_field(layout[1..])
   expect board.add_field(layout[..1]) fails TooManyAlphabets {}
 }
+
+fn memory_for(wheels: Size) -> Int {
+  var board = Board.new(1)
+  _ = board.add_field(List.filled(wheels, Alphabet.new(digits)))
+  bytes.memory_size(board) else panic("a Board is plain data")
+}
+
+// The allocator rounds up, so these counts are chosen to fill its blocks exactly.
+test "a wheel takes eight bytes" { expect memory_for(2048) - memory_for(1024) == 8 * 1024 }
