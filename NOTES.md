@@ -20,3 +20,19 @@
 7. A jammed wheel is reported and switched off, and the rest of the board carries on.
 
 ## Other rules
+- Text has exactly one Unicode character for each wheel. It's never padded, cut or changed in case.
+- A new wheel finds home and goes to its alphabet's first character, unless it's asked for another.
+  Until it has found home it isn't known to be correct, so it may move even if it is.
+- Fields get motors in the order of their latest changes. A change, `rehome` or a new offset sends a
+  field to the back, even while it's moving. Asking for the same text again doesn't.
+- A field with enough motors doesn't pause between its first flap and its landing, unless a request
+  or a fault intervenes. With too few, its wheels take turns.
+- The rest of a field waits for a wheel that's looking for home. A miss that only comes to light on
+  the last flap makes that wheel land late.
+- A wheel whose home is overdue gets one more lap to find it. It's jammed after more than `patience`
+  (8 by default) pulses beyond that lap, or more than that many early homes with no whole lap between
+  them. Failing to leave home counts as an early home, and a stuck sensor counts as a jam.
+- A jammed wheel still accepts requests, and goes to the latest when it's rehomed.
+- A sighting that fits several offsets is reported as ambiguous, and the nearest one forward is used
+  until another sighting contradicts it.
+- An alphabet has at least 2 flaps, and a board at least 1 motor.

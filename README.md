@@ -1,3 +1,79 @@
 # splitflap
 A driver for a scoreboard of split-flap wheels, each of which turns only forward and senses one home
-position. SPEC.md is the brief, and NOTES.md has the rules.
+position. You ask for text. It picks the nearest flap for each character, staggers the starts so
+that a whole score lands together within your power limit, makes up missed flaps, and reports jams.
+
+Add it with `stet add DIR ground/splitflap`, where DIR is this folder.
+
+```stet
+import ground/splitflap { Alphabet, Board }
+import ground/splitflap/simulator { Rig }
+
+fn main() {
+  digits = Alphabet.new(" 0123456789")
+  var board = Board.new(motor_limit: 3), rig = Rig.new(motor_limit: 3)
+  score = board.add_field([digits, digits, digits, digits])
+  for _ in 0..4 { rig.add_wheel(digits, showing: 5) }
+
+  board.show(score, "12 7")
+  rig.run(edit board)
+  Console.print(rig.text())  // 12 7
+}
+```
+
+demo/main.stet plays a match flap by flap, with a slip, a typo and a jam. Build and run it with
+`stet run demo/main.stet`.
+
+For real wheels, provide the `Hardware` port, whose operations are `pulse(wheel)`, `is_moving()` and
+`is_home(wheel)`. Then call `with Hardware = edit pins { board.tick() }` from your main loop.
+
+## The board
+A *field* is a run of wheels that land together, such as a score or a clock. Wheels are numbered from
+0 across the board, in the order that they were added.
+
+| Call | What it does |
+|-|-|
+| `add_field(alphabets)` | Adds one wheel for each alphabet, and returns their field. |
+| `show(field, text)` | Asks for one character on each wheel, or refuses the whole text. |
+| `tick()` | Checks the last flaps and starts the next. It never waits, and can't be called too often. |
+| `is_idle()`, `has_landed(field)` | Say whether the board has finished, or a field is in place. |
+| `wheels_of(field)`, `status(wheel)` | Give a field's wheel numbers, and say if one is pending, landed or jammed. |
+| `jammed_wheels()` | Lists the wheels that have been switched off. |
+| `rehome(wheel)` | Clears a jam, finds home, and goes on to the latest character. |
+| `learn_offset(wheel, seen)` | Works out which flap is at home, from the character that you see. |
+| `offset(wheel)`, `set_offset(wheel, n)` | Let you save an offset, and restore it after a restart. |
+
+**A slip or a jam can only be sensed at home.** Until home is next due, that wheel shows the wrong
+character and counts as landed. To check a board, `rehome` its wheels during a break in play.
+
+## What's proved
+- Motors start only once the hardware says that all have stopped, and then no more than the limit.
+- Text is refused exactly when it has the wrong width or a character that its wheel lacks, and a
+  refusal changes nothing. Accepted text replaces that field's request, and no other.
+- When the board is idle, every wheel is either reported as jammed or, by its count, on its
+  requested character.
+- A wheel that's jammed, or is correct by its count, gets no pulse.
+- A wheel's distance to go is always to the nearest duplicate, and its count restarts at every home.
+- One healthy wheel with the right offset, driven by itself from power-up, really ends on its
+  character wherever it starts. For a whole board with changing requests, that's only tested.
+- A tick ends, and allocates nothing unless your `Hardware` does.
+
+## What's only tested
+Landing together, the order of waiting fields, recovery from missed flaps, noticing jams, learning
+offsets and the memory per wheel. The tests use the simulator, on examples and on generated matches.
+Nothing has been run on real wheels.
+
+Wheel numbers are checked at run time, and one that's out of range panics. Using a field with the
+wrong board isn't always caught.
+
+## Size and speed
+A wheel takes 8 bytes, which is why it has at most 256 flaps, and a board at most 256 different
+alphabets. A tick looks only at the fields that are moving or next in line. These times are from
+bench/main.stet, and include the simulator.
+
+| Fields x wheels | Flaps | Motors | A request | A tick |
+|-|-:|-:|-:|-:|
+| 12 x 5 | 40 | 8 | 0.6 µs | 0.2 µs |
+| 100 x 40 | 64 | 200 | 4 µs | 4 µs |
+| 16,384 x 4 | 256 | 64 | 2 µs | 1 µs |
+| 1 x 4,096 | 256 | 16 | 600 µs | 13 µs |
