@@ -1,3 +1,4 @@
+import splitflap { Status }
 import ./ground { Ground, digits }
 
 test "flaps that are missed before home are made up, and the score still lands together" {
@@ -61,7 +62,63 @@ test "a wheel hasn't landed until its last flap has been checked" {
   score = ground.add_field([digits])
   ground.board.show(score, "1")
   ground.step()
-  expect not ground.board.has_landed(score)
+  expect not ground.board.has_landed(score) and ground.board.status(0) == :pending
   ground.step()
-  expect ground.board.has_landed(score)
+  expect ground.board.has_landed(score) and ground.board.status(0) == :landed
+}
+
+test "a wheel that's asked for the flap that it's leaving hasn't landed" {
+  var ground = Ground.new(1)
+  score = ground.add_field([digits])
+  ground.board.show(score, "5")
+  ground.step(2)
+  ground.board.show(score, "1")
+  expect ground.rig.text() == "2"
+  expect not ground.board.has_landed(score) and ground.board.status(0) == :pending
+  expect ground.board.learn_offset(0, '2') fails :not_landed
+  expect ground.run() == ["#########"]
+}
+
+// Makes a lone wheel waste some pulses on its way to "3", and returns how that ends.
+fn Ground.status_after_misses(edit self, showing: Size, misses: Size) -> Status {
+  score = @add_field([digits], showing)
+  @rig.miss(0, misses)
+  @change(score, "3")
+  expect (@rig.text() == "3") == (@board.status(0) == :landed)
+  @board.status(0)
+}
+
+// One that starts on flap 0 fails to leave home, and one on flap 1 has the longest search for it.
+test "a wheel is forgiven exactly `patience` wasted pulses" {
+  patience: u8 = each(0, 1, 7, 8, 9, 255)
+  extra = each(0, 1)
+  var ground = Ground.with_patience(patience)
+  expect ground.status_after_misses(showing: each(0, 1), misses: Int(patience) + extra)
+    == if extra == 0 { :landed } else { :jammed }
+}
+
+test "patience is 8 by default" {
+  misses = each(8, 9)
+  var ground = Ground.new(1)
+  expect ground.status_after_misses(showing: each(0, 1), misses: misses)
+    == if misses == 8 { :landed } else { :jammed }
+}
+
+test "a wheel whose home is overdue gets a lap of pulses, and then its patience" {
+  patience: u8 = each(0, 3)
+  var ground = Ground.with_patience(patience)
+  score = ground.add_field([digits])
+  ground.change(score, "9")
+  ground.rig.jam(0)
+  expect ground.change(score, "0") == ["#".repeat(10 + patience)]
+  expect ground.board.jammed_wheels() == [0]
+}
+
+test "rehoming gives a wheel all of its patience back" {
+  var ground = Ground.with_patience(2)
+  expect ground.status_after_misses(showing: each(0, 1), misses: 3) == :jammed
+  ground.rig.miss(0, 2)
+  ground.board.rehome(0)
+  ground.run()
+  expect ground.rig.text() == "3" and ground.board.status(0) == :landed
 }

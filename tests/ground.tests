@@ -11,6 +11,10 @@ pub fn Ground.new(motor_limit: MotorLimit) -> Ground {
   Ground { board: Board.new(motor_limit), rig: Rig.new(motor_limit) }
 }
 
+pub fn Ground.with_patience(patience: u8) -> Ground {
+  Ground { board: Board.new(1, patience), rig: Rig.new(1) }
+}
+
 pub fn Ground.add_field(edit self, layout: [Str], showing: Size = 0, offset: Size = 0) -> Field {
   alphabets = layout.map(characters => Alphabet.new(characters))
   for alphabet in alphabets { @rig.add_wheel(alphabet, showing, offset) }

@@ -31,6 +31,42 @@ test "otherwise they go in the order that they were asked for" {
   expect ground.change(period, "1") == ["...#", "...#", "..##", "###.", "..#."]
 }
 
+type Call = same_offset | same_sighting | new_offset | new_sighting | new_text | rehome
+
+test "a field goes to the back for a change or a rehoming, and for nothing else" {
+  var ground = Ground.new(1)
+  score = ground.add_field([digits; 2])
+  clock = ground.add_field([digits])
+  ground.run()
+  ground.board.show(score, "05")
+  ground.board.show(clock, "5")
+  ground.step(each(0, 2))
+
+  call = each(Call.all)
+  match call {
+    :same_offset => ground.board.set_offset(0, 0)
+    :same_sighting => _ = ground.board.learn_offset(0, '0')
+    :new_offset => ground.board.set_offset(0, 1)
+    :new_sighting => _ = ground.board.learn_offset(0, '1')
+    :new_text => ground.board.show(score, "15")
+    :rehome => ground.board.rehome(0)
+  }
+
+  expect ground.rig.step(edit ground.board)
+    == if call is :same_offset | :same_sighting { [1] } else { [2] }
+}
+
+// The second wheel has the furthest to go that any wheel can.
+test "the rest of a field waits for a wheel that's looking for home, however long the alphabet" {
+  flaps = each(10, 40, 256)
+  alphabet = "a" + ".".repeat(flaps - 3) + "yz"
+  var ground = Ground.new(2)
+  score = ground.add_field([alphabet; 2])
+  ground.change(score, "ya")
+  ground.board.rehome(0)
+  expect ground.change(score, "zz") == ["#".repeat(2 + flaps - 1), ".." + "#".repeat(flaps - 1)]
+}
+
 test "a field sets off early, but only when it won't have to stop again" {
   var ground = Ground.new(3)
   score = ground.add_field([digits; 2])

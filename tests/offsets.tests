@@ -48,6 +48,15 @@ test "a sighting that can't be used changes nothing" {
   expect ground.board.offset(0) == 0 and ground.board.is_idle()
 }
 
+test "nothing is learned from a jammed wheel" {
+  var ground = Ground.new(1)
+  _ = ground.add_field([digits], showing: 4)
+  ground.rig.jam(0)
+  ground.run()
+  expect ground.board.learn_offset(0, '4') fails :not_landed
+  expect ground.board.offset(0) == 0 and ground.board.status(0) == :jammed
+}
+
 test "a saved offset is checked and restored" {
   var ground = Ground.new(1)
   field = ground.add_field([digits], offset: 9)
