@@ -41,6 +41,9 @@ pub fn Rig.text(self) -> Text {
   text
 }
 
+// Returns the number of the flap that a wheel really shows.
+pub fn Rig.flap(self, wheel: Size) -> Size { @drums[wheel].showing }
+
 // Lets the time of one flap pass, so that every motor stops.
 pub fn Rig.settle(edit self) {
   for wheel in @moving {

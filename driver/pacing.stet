@@ -4,7 +4,7 @@
 // come level with it. No plan is kept between ticks, so a missed flap or a new request can't spoil
 // one.
 
-import ./wheel { Wheel }
+import ./wheel { Wheel, unknown_lag }
 
 pub data Survey {
   // How many wheels have yet to land.
@@ -29,8 +29,11 @@ pub fn Survey.of(wheels: [Wheel]) -> Survey {
   Survey { unfinished, longest_lag, laggards }
 }
 
-// Counts the wheels that will have started within some ticks, if the laggards start now.
+// Counts the wheels that may have started within some ticks, if the laggards start now.
 pub fn Survey.motors_within(self, wheels: [Wheel], ticks: Size) -> Int {
+  // A wheel that's looking for home may find it at any tick, and then all the others may be due.
+  if @longest_lag == unknown_lag { return @unfinished }
+
   @laggards + wheels.count(wheel => max(@longest_lag - ticks, 0) < wheel.lag() < @longest_lag)
 }
 

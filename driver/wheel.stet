@@ -37,12 +37,15 @@ pub fn Wheel.flap(self, alphabet: Alphabet) -> u8 { alphabet.after(@offset, @cou
 
 pub fn Wheel.has_landed(self) -> Bool { @mode is :counting and @to_go == 0 and not @needs_reading }
 
-// Returns how many pulses the wheel still needs. One that hasn't found home could need any number,
-// so it ranks behind every wheel that has.
+// A wheel that hasn't found home could need any number of pulses, so it ranks behind every wheel
+// that has.
+pub const unknown_lag = max_flaps
+
+// Returns how many pulses the wheel still needs.
 pub fn Wheel.lag(self) -> Size {
   match @mode {
     :counting => @to_go
-    :unread | :seeking => max_flaps
+    :unread | :seeking => unknown_lag
     :jammed => 0
   }
 }

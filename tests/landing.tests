@@ -75,6 +75,16 @@ test "a field sets off early, but only when it won't have to stop again" {
   expect ground.change(clock, "52") == ["#####..", "#####..", "..#####", ".....##"]
 }
 
+test "a field that's looking for home doesn't set off early, since it may soon need every motor" {
+  var ground = Ground.new(3)
+  score = ground.add_field([digits; 2])
+  clock = ground.add_field([digits; 2])
+  ground.change(clock, "90")
+  ground.board.show(score, "55")
+  ground.board.rehome(2)
+  expect ground.change(clock, "22") == ["#####...", "#####...", ".....###", "......##"]
+}
+
 test "a field that never stops changing doesn't starve another" {
   var ground = Ground.new(2)
   clock = ground.add_field([digits])

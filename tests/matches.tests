@@ -81,6 +81,82 @@ test "once it has found home, a correct wheel is never pulsed" (setup: Setup, ev
   }
 }
 
+// Counts the flaps that really have to fall before a wheel shows what's wanted.
+fn Match.distance(self, wheel: Size) -> Size {
+  (alphabets[wheel].repeat(2))[@ground.rig.flap(wheel)..].find(@wanted[wheel])
+    else panic("each wheel has every letter")
+}
+
+// Runs one tick, and checks each field in which a wheel reaches its character.
+fn Match.step_and_check_landings(edit self) {
+  @ground.rig.settle()
+  distances = List.filled_by(6, wheel => @distance(wheel))
+  @ground.step()
+  for field in 0..3 {
+    wheels = @ground.board.wheels_of(@fields[field])
+    landed = wheels.count(wheel => distances[wheel] > 0 and @is_correct(wheel))
+    if landed == 0 { continue }
+    expect wheels.all(wheel => distances[wheel] <= 1)
+    expect landed == min(wheels.count(wheel => distances[wheel] > 0), @ground.board.motor_limit)
+  }
+}
+
+test "a score lands together, though requests change in mid-flight" (
+  setup: Setup,
+  events: List<Event>,
+) {
+  var game = Match.new(setup)
+  game.finish()
+  for event in events {
+    if event is :ticks(ticks) {
+      for _ in 0..ticks { game.step_and_check_landings() }
+    } else {
+      game.play(event)
+    }
+  }
+
+  for _ in 0..100 { game.step_and_check_landings() }
+  expect game.ground.board.is_idle()
+}
+
+test "a score lands together, if its misses come to light before the last flap" (
+  setup: Setup,
+  texts: [[Letter; 3]; 3],
+  misses: [Few; 6],
+) {
+  var game = Match.new(setup)
+  game.finish()
+  for field, letters in texts { game.play(:show(field, letters)) }
+  for wheel, alphabet in alphabets {
+    to_home = (Int(setup.offsets[wheel]) - game.ground.rig.flap(wheel)).floor_mod(alphabet.size)
+    if max(to_home, 1) < game.distance(wheel) { game.ground.rig.miss(wheel, misses[wheel]) }
+  }
+
+  rows = game.ground.run()
+  expect game.ground.rig.text().bytes == game.wanted
+  for field in 0..3 {
+    landings = rows[edges[field]..edges[field + 1]].filter_map(row => row.find_last('#')).sorted()
+    [first, .., last] = landings else continue
+    expect last - first + 1 == landings.size.ceil_div(setup.motors)
+  }
+}
+
+test "once it's left alone, a field with enough motors doesn't pause" (
+  setup: Setup,
+  events: List<Event>,
+) {
+  var game = Match.new(setup)
+  for event in events { game.play(event) }
+  game.ground.rig.settle()
+  rows = game.ground.run()
+  for field in 0..3 {
+    moved = rows[edges[field]..edges[field + 1]].filter(row => row.contains("#"))
+    if moved.size > setup.motors { continue }
+    busy = List.filled_by(rows[0].size, tick => moved.any(row => row[tick] == '#'))
+    expect busy.chunks_by(is_busy => is_busy).count(run => run[0]) <= 1
+  }
+}
+
 test "a bad wheel spoils no other, and is right once it's mended" (
   setup: Setup,
   bad: WheelNumber,
