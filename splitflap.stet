@@ -22,6 +22,10 @@ pub port Hardware {
   is_home(wheel: Size) -> Bool
 }
 
+// Only `tick` starts a motor or reads a sensor, so its claims cover all that the driver does to
+// them.
+claim never uses Hardware except [Board.tick]
+
 // Names a run of wheels that show one thing, such as a score. Use it only with its own board.
 pub type Field { index: Size }
 
@@ -59,7 +63,9 @@ pub type Board {
     @queue.has(Field { index })
       or every number in span.first..span.end { @wheels[number].is_finished() }
   }
-  claim every pub method { @motor_limit == old @motor_limit }
+  claim every pub method {
+    @motor_limit == old @motor_limit and @patience == old @patience
+  }
 
 // A wheel names its alphabet in one byte.
 const max_alphabets = 256
@@ -86,6 +92,9 @@ pub BadText is Shown {
 
 // `patience` is how many wasted pulses a wheel is forgiven before it's taken to be jammed.
 pub fn Board.new(motor_limit: MotorLimit, patience: u8 = 8) -> Board {
+  claim result.motor_limit == motor_limit and result.patience == patience
+  claim result.wheels.is_empty() and result.is_idle()
+
   Board { motor_limit, patience }
 }
 
@@ -274,6 +283,8 @@ pub type Status = pending | landed | jammed
 
 pub fn Board.status(self, wheel: Size) -> Status {
   require wheel < @wheels.size
+  claim (result is :jammed) == (@wheels[wheel].mode is :jammed)
+  claim (result is :landed) == @is_counted_correct(wheel)
 
   if @wheels[wheel].mode is :jammed { return :jammed }
   if @wheels[wheel].has_landed() { :landed } else { :pending }
@@ -281,12 +292,19 @@ pub fn Board.status(self, wheel: Size) -> Status {
 
 // Whether a field shows its latest text, as far as the sensors can tell, with no wheel jammed.
 pub fn Board.has_landed(self, field: Field) -> Bool {
+  spec span = @spans[field.index]
+  claim result == every number in span.first..span.end { @is_counted_correct(number) }
+
   Span { first, end } = @spans[field.index]
   @wheels[first..end].all(wheel => wheel.has_landed())
 }
 
 // Returns the numbers of a field's wheels, in the order of its text.
 pub fn Board.wheels_of(self, field: Field) -> List<Size> {
+  spec span = @spans[field.index]
+  claim result.size == span.end - span.first
+  claim every position, number in result { number == span.first + position }
+
   Span { first, end } = @spans[field.index]
   List<Size>.filled_by(end - first, position => first + position)
 }

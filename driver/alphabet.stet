@@ -13,6 +13,9 @@ pub BadFlapCount is Shown {
 
 // Takes one character for each flap, in the order that they fall. A character may be repeated.
 pub fn Alphabet.new(characters: Str) -> Alphabet fails BadFlapCount {
+  claim succeeds == (2 <= characters.char_list().size <= 256)
+  claim if succeeds { result.flaps == characters.char_list() }
+
   flaps = characters.char_list()
   if not 2 <= flaps.size <= max_flaps { fail BadFlapCount { flaps: flaps.size } }
   Alphabet { flaps }
