@@ -67,6 +67,9 @@ pub type Board {
     @motor_limit == old @motor_limit and @patience == old @patience
   }
 
+  // A field never loses its wheels.
+  claim every pub method { (old @spans).is_prefix_of(@spans) }
+
 // A wheel names its alphabet in one byte.
 const max_alphabets = 256
 
@@ -100,6 +103,26 @@ pub fn Board.new(motor_limit: MotorLimit, patience: u8 = 8) -> Board {
 
 // Adds one wheel for each alphabet. They will find home, and then go to their first character.
 pub fn Board.add_field(edit self, layout: [Alphabet]) -> Field fails TooManyAlphabets {
+  spec known = old @wheels.size
+
+  claim if fails { identical(self, old self) }
+  claim every number in 0..known { @has_same_wheel(old self, number) }
+  claim if succeeds {
+    @spans[result.index].first == known
+      and @spans[result.index].end == known + layout.size
+      and @wheels.size == known + layout.size
+      and @queue == old @queue + [result]
+  }
+
+  claim if succeeds {
+    every position, alphabet in layout {
+      @flaps_of(known + position) == alphabet.flaps
+        and @requested(known + position) == alphabet.flaps[0]
+        and @offset(known + position) == 0
+        and @wheels[known + position].is_fresh()
+    }
+  }
+
   var unseen = List<Alphabet>()
   for alphabet in layout {
     if not @alphabets.has(alphabet) { unseen.push_unique(alphabet) }
@@ -135,6 +158,17 @@ pub fn Board.show(edit self, field: Field, text: Str) fails BadText uses nothing
         } else {
           (old self).requested(number)
         }
+    }
+  }
+
+  claim @wheels.size == old @wheels.size
+  claim every number, wheel in @wheels {
+    if span.first <= number < span.end {
+      @flaps_of(number) == (old self).flaps_of(number)
+        and wheel.offset == (old @wheels)[number].offset
+        and wheel.has_same_position((old @wheels)[number])
+    } else {
+      @has_same_wheel(old self, number)
     }
   }
 
@@ -325,6 +359,8 @@ pub fn Board.jammed_wheels(self) -> List<Size> {
 // for a wheel that may have missed a flap since it last passed home.
 pub fn Board.rehome(edit self, wheel: Size) {
   require wheel < @wheels.size
+  claim @changes_only(old self, wheel) and @offset(wheel) == (old self).offset(wheel)
+  claim @wheels[wheel].is_fresh()
 
   enqueue(edit @queue, @field_of(wheel))
   @wheels[wheel].forget_position()
@@ -359,6 +395,13 @@ pub type Calibration = certain | ambiguous
 // that used to be right before you resort to this.
 pub fn Board.learn_offset(edit self, wheel: Size, seen: Char) -> Calibration fails BadSighting {
   require wheel < @wheels.size
+  claim succeeds == ((old self).is_counted_correct(wheel) and (old self).flaps_of(wheel).has(seen))
+  claim if fails { identical(self, old self) }
+  claim @changes_only(old self, wheel) and @wheels[wheel].has_same_position((old @wheels)[wheel])
+
+  // The new offset explains the sighting, and so does the old one if the wheel was right.
+  claim if succeeds { @counted_character(wheel) == seen }
+  claim if seen == (old self).requested(wheel) { identical(self, old self) }
 
   if not @wheels[wheel].has_landed() { fail :not_landed }
   alphabet = @alphabet_of(wheel)
@@ -386,6 +429,10 @@ pub BadOffset is Shown {
 // Restores an offset that was saved from `offset`.
 pub fn Board.set_offset(edit self, wheel: Size, offset: Int) fails BadOffset {
   require wheel < @wheels.size
+  claim succeeds == (0 <= offset < (old self).flaps_of(wheel).size)
+  claim if succeeds { @offset(wheel) == offset }
+  claim if fails or offset == (old self).offset(wheel) { identical(self, old self) }
+  claim @changes_only(old self, wheel) and @wheels[wheel].has_same_position((old @wheels)[wheel])
 
   flaps = @alphabet_of(wheel).flaps.size
   if not 0 <= offset < flaps { fail BadOffset { offset, flaps } }
@@ -415,10 +462,26 @@ spec fn Board.can_show(self, span: Span, characters: [Char]) -> Bool {
 // The wheel has counted every pulse since home, and that puts it on its requested character.
 spec fn Board.is_counted_correct(self, number: Int) -> Bool {
   wheel = @wheels[number]
-  flaps = @flaps_of(number)
   wheel.mode is :counting
     and not wheel.needs_reading
-    and flaps[wheel.counted_flap(flaps.size)] == @requested(number)
+    and @counted_character(number) == @requested(number)
+}
+
+spec fn Board.counted_character(self, number: Int) -> Char {
+  flaps = @flaps_of(number)
+  flaps[@wheels[number].counted_flap(flaps.size)]
+}
+
+spec fn Board.has_same_wheel(self, other: Board, number: Int) -> Bool {
+  identical(@wheels[number], other.wheels[number]) and @flaps_of(number) == other.flaps_of(number)
+}
+
+// Every other wheel is just as it was, and this one still has its alphabet and its request.
+spec fn Board.changes_only(self, earlier: Board, changed: Int) -> Bool {
+  @wheels.size == earlier.wheels.size
+    and @flaps_of(changed) == earlier.flaps_of(changed)
+    and @requested(changed) == earlier.requested(changed)
+    and every number in 0..@wheels.size { number == changed or @has_same_wheel(earlier, number) }
 }
 
 // Every wheel has the same alphabet, offset and request on both boards.

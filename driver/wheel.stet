@@ -158,6 +158,17 @@ pub spec fn Wheel.has_same_setup(self, other: Wheel) -> Bool {
   @alphabet_index == other.alphabet_index and @offset == other.offset and @target == other.target
 }
 
+// The sensor has told both of them the same.
+pub spec fn Wheel.has_same_position(self, other: Wheel) -> Bool {
+  @mode == other.mode
+    and @count == other.count
+    and @strikes == other.strikes
+    and @needs_reading == other.needs_reading
+}
+
+// Nothing is known of where the wheel stands, and nothing counts against it.
+pub spec fn Wheel.is_fresh(self) -> Bool { @mode is :unread and @needs_reading and @strikes == 0 }
+
 pub spec fn Wheel.counted_flap(self, lap: Int) -> Int {
   ahead = Int(@offset) + @count
   if ahead < lap { ahead } else { ahead - lap }
