@@ -58,6 +58,11 @@ pub type Board {
     every earlier in 0..later { @spans[earlier].end <= @spans[later].first }
   }
 
+  // A field is in line at most once, so no tick comes back to a wheel that it has started.
+  claim every place, field in @queue {
+    field.index < @spans.size and every earlier in 0..place { @queue[earlier] != field }
+  }
+
   // No wheel is forgotten before it has landed or jammed.
   claim every index, span in @spans {
     @queue.has(Field { index })
@@ -242,6 +247,27 @@ pub fn Board.tick(edit self) uses Hardware {
   claim before Hardware.pulse(_) { last Hardware.is_moving returned false }
   claim Hardware.pulse.calls.size <= old @motor_limit
 
+  // A wheel is read at most once, while it's still, and then pulsed at most once. The driver's
+  // record of it follows from those calls alone.
+  claim before Hardware.is_home(number) {
+    last Hardware.is_moving returned false
+      and not Hardware.is_home(number) called
+      and not Hardware.pulse(number) called
+  }
+
+  claim before Hardware.pulse(number) {
+    number < old @wheels.size and not Hardware.pulse(number) called
+  }
+
+  claim every number in 0..@wheels.size { @has_noted_calls(old self, number) }
+
+  // A wheel that's known to be correct stays still, and so does a jammed one.
+  claim every number, wheel in @wheels {
+    if (old self).status(number) is :landed | :jammed {
+      Hardware.pulse(number) never called and identical(wheel, (old @wheels)[number])
+    }
+  }
+
   claim @has_same_setup(old self)
   claim terminates
 
@@ -250,6 +276,15 @@ pub fn Board.tick(edit self) uses Hardware {
   var free_motors: Size = @motor_limit, place = 0, ticks_held: Size = 0
   while place < @queue.size and free_motors > 0 {
     invariant Hardware.pulse.calls.size + free_motors <= @motor_limit
+    invariant @has_same_setup(old self)
+      and @patience == old @patience
+      and identical(@spans, old @spans)
+    invariant every number in 0..@wheels.size { @has_noted_calls(old self, number) }
+    invariant every later in place..@queue.size {
+      every number in @spans[@queue[later].index].first..@spans[@queue[later].index].end {
+        not Hardware.is_home(number) called and not Hardware.pulse(number) called
+      }
+    }
 
     span = @spans[@queue[place].index]
     @read_sensors(span)
@@ -279,10 +314,30 @@ pub fn Board.tick(edit self) uses Hardware {
 }
 
 fn Board.read_sensors(edit self, span: Span) {
+  proved require span.end <= @wheels.size
   claim every number in span.first..span.end { not @wheels[number].needs_reading }
   claim @has_same_setup(old self)
+  claim before Hardware.is_home(number) {
+    span.first <= number < span.end and not Hardware.is_home(number) called
+  }
+
+  claim every number: Size {
+    (Hardware.is_home(number) called)
+      == (span.first <= number < span.end and (old @wheels)[number].needs_reading)
+  }
+
+  claim every number in 0..@wheels.size { identical(@wheels[number], (old self).as_read(number)) }
 
   for number in span.first..span.end {
+    invariant every other: Size {
+      (Hardware.is_home(other) called)
+        == (span.first <= other < number and (old @wheels)[other].needs_reading)
+    }
+
+    invariant every other in 0..@wheels.size {
+      identical(@wheels[other], (old self).as_read(other))
+    }
+
     edit wheel = @wheels[number]
     if wheel.needs_reading {
       wheel.note_reading(@alphabets[wheel.alphabet_index], Hardware.is_home(number), @patience)
@@ -291,7 +346,7 @@ fn Board.read_sensors(edit self, span: Span) {
 }
 
 fn Board.pulse_wheels(edit self, span: Span, survey: Survey, motors: Size) {
-  proved require survey.longest_lag > 0
+  proved require span.end <= @wheels.size and survey.longest_lag > 0
   claim Hardware.pulse.calls.size <= motors
   claim @has_same_setup(old self)
 
@@ -300,9 +355,38 @@ fn Board.pulse_wheels(edit self, span: Span, survey: Survey, motors: Size) {
     not (old self).is_counted_correct(number) and (old @wheels)[number].mode is not :jammed
   }
 
+  claim before Hardware.pulse(number) {
+    span.first <= number < span.end and not Hardware.pulse(number) called
+  }
+
+  claim every number: Size {
+    if Hardware.pulse(number) called {
+      span.first <= number < span.end and (old @wheels)[number].lag() > 0
+    }
+  }
+
+  claim every number, wheel in old @wheels {
+    identical(
+      @wheels[number],
+      if Hardware.pulse(number) called { wheel.after_pulse() } else { wheel },
+    )
+  }
+
   var ration = survey.ration(motors)
   for number in span.first..span.end {
     invariant Hardware.pulse.calls.size + ration.motors_left() <= motors
+    invariant every other: Size {
+      if Hardware.pulse(other) called {
+        span.first <= other < number and (old @wheels)[other].lag() > 0
+      }
+    }
+
+    invariant every other, wheel in old @wheels {
+      identical(
+        @wheels[other],
+        if Hardware.pulse(other) called { wheel.after_pulse() } else { wheel },
+      )
+    }
 
     edit wheel = @wheels[number]
     if ration.grant(wheel.lag()) {
@@ -489,6 +573,34 @@ spec fn Board.has_same_setup(self, other: Board) -> Bool {
   identical(@alphabets, other.alphabets)
     and @wheels.size == other.wheels.size
     and every number, wheel in @wheels { wheel.has_same_setup(other.wheels[number]) }
+}
+
+// What a wheel becomes with the answer that its sensor has given, if it was asked.
+spec fn Board.as_read(self, number: Size) -> Wheel {
+  wheel = @wheels[number]
+  if Hardware.is_home(number) called {
+    wheel.after_reading(
+      @alphabets[wheel.alphabet_index],
+      Hardware.is_home(number) returned true,
+      @patience,
+    )
+  } else {
+    wheel
+  }
+}
+
+// The wheel was read only if it had to be, was pulsed only if it then had flaps to go, and has
+// changed in no other way.
+spec fn Board.has_noted_calls(self, earlier: Board, number: Size) -> Bool {
+  as_read = earlier.as_read(number)
+  (not Hardware.is_home(number) called or earlier.wheels[number].needs_reading)
+    and if Hardware.pulse(number) called {
+      as_read.lag() > 0
+        and not as_read.needs_reading
+        and identical(@wheels[number], as_read.after_pulse())
+    } else {
+      identical(@wheels[number], as_read)
+    }
 }
 
 proof fn idle_fields_are_finished(board: Board, fields: Size) {

@@ -52,7 +52,7 @@ pub fn Wheel.lag(self) -> Size {
 
 pub fn Wheel.aim(edit self, alphabet: Alphabet, target: u8) {
   require @is_in_range(alphabet), target < alphabet.flaps.size
-  claim @fits(alphabet)
+  claim if @is_consistent() { @fits(alphabet) }
 
   @target = target
   @to_go = alphabet.distance(@flap(alphabet), target)
@@ -145,13 +145,19 @@ fn Wheel.strike(edit self, patience: u8) {
   if @strikes < patience { @strikes += 1 } else { @mode = :jammed }
 }
 
-// The wheel's numbers are in range, and `to_go` leads to the nearest flap with its character.
+// The wheel's numbers are in range, its mode agrees with `needs_reading`, and `to_go` leads to the
+// nearest flap with its character.
 pub spec fn Wheel.fits(self, alphabet: Alphabet) -> Bool {
   flaps = alphabet.flaps
   @offset < flaps.size
     and @count < flaps.size
     and @target < flaps.size
+    and @is_consistent()
     and alphabet.is_nearest(@counted_flap(flaps.size), @to_go, flaps[@target])
+}
+
+spec fn Wheel.is_consistent(self) -> Bool {
+  if @needs_reading { @mode is not :jammed } else { @mode is not :unread }
 }
 
 pub spec fn Wheel.has_same_setup(self, other: Wheel) -> Bool {
@@ -177,3 +183,15 @@ pub spec fn Wheel.counted_flap(self, lap: Int) -> Int {
 pub spec fn Wheel.is_finished(self) -> Bool {
   not @needs_reading and (@mode is :jammed or (@mode is :counting and @to_go == 0))
 }
+
+// A claim can't call a method that edits, so these two stand for `note_reading` and `note_pulse`.
+pub fn Wheel.after_reading(self, alphabet: Alphabet, is_home: Bool, patience: u8) -> Wheel {
+  require @is_in_range(alphabet)
+  claim never panics
+
+  var wheel = self
+  wheel.note_reading(alphabet, is_home, patience)
+  wheel
+}
+
+pub spec fn Wheel.after_pulse(self) -> Wheel { Wheel { ..self, needs_reading: true } }
