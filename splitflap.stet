@@ -3,7 +3,10 @@
 
 pub module
 
+part driver/terms, proofs/board
+
 import ./driver/alphabet as alphabets
+import ./driver/history { Event, follows, with_event }
 import ./driver/pacing { Survey }
 import ./driver/wheel { Wheel }
 
@@ -44,9 +47,17 @@ pub type Board {
   spans: List<Span> = [],
   // The fields that may have work to do, with the oldest request first.
   queue: List<Field> = [],
+  // Each wheel's pulses and readings since it was added or rehomed, which only proofs keep. Inside
+  // a Wheel, this would still take a ninth byte.
+  histories: ProofOnly<List<List<Event>>> = proof_only([]),
 }
   claim every wheel in @wheels {
     wheel.alphabet_index < @alphabets.size and wheel.fits(@alphabets[wheel.alphabet_index])
+  }
+
+  // What the driver believes of each wheel is true, for as long as that wheel is healthy.
+  claim @histories.size == @wheels.size and every number, wheel in @wheels {
+    follows(wheel, @histories[number], @alphabets[wheel.alphabet_index].flaps.size)
   }
 
   // The fields divide up the wheels, in order.
@@ -124,7 +135,7 @@ pub fn Board.add_field(edit self, layout: [Alphabet]) -> Field fails TooManyAlph
       @flaps_of(known + position) == alphabet.flaps
         and @requested(known + position) == alphabet.flaps[0]
         and @offset(known + position) == 0
-        and @wheels[known + position].is_fresh()
+        and @is_fresh(known + position)
     }
   }
 
@@ -139,6 +150,7 @@ pub fn Board.add_field(edit self, layout: [Alphabet]) -> Field fails TooManyAlph
   for alphabet in layout {
     index = @alphabets.find(alphabet) else panic("the layout's alphabets were just added")
     @wheels.push(Wheel.new(u8(index)))
+    @histories = proof_only(@histories + [[]])
   }
 
   field = Field { index: @spans.size }
@@ -171,7 +183,7 @@ pub fn Board.show(edit self, field: Field, text: Str) fails BadText uses nothing
     if span.first <= number < span.end {
       @flaps_of(number) == (old self).flaps_of(number)
         and wheel.offset == (old @wheels)[number].offset
-        and wheel.has_same_position((old @wheels)[number])
+        and @has_same_position(old self, number)
     } else {
       @has_same_wheel(old self, number)
     }
@@ -247,8 +259,8 @@ pub fn Board.tick(edit self) uses Hardware {
   claim before Hardware.pulse(_) { last Hardware.is_moving returned false }
   claim Hardware.pulse.calls.size <= old @motor_limit
 
-  // A wheel is read at most once, while it's still, and then pulsed at most once. The driver's
-  // record of it follows from those calls alone.
+  // A wheel is read at most once, while it's still, and then pulsed at most once. Its count and its
+  // history follow from those calls alone.
   claim before Hardware.is_home(number) {
     last Hardware.is_moving returned false
       and not Hardware.is_home(number) called
@@ -259,13 +271,40 @@ pub fn Board.tick(edit self) uses Hardware {
     number < old @wheels.size and not Hardware.pulse(number) called
   }
 
-  claim every number in 0..@wheels.size { @has_noted_calls(old self, number) }
+  claim every number in 0..@wheels.size { @has_noted(old self, number, exchange_with(number)) }
+
+  // A wheel that's counting never leaves its character, so it stops at the nearest duplicate.
+  claim every number, wheel in @wheels {
+    if wheel.mode is :counting and @counted_character(number) == @requested(number) {
+      Hardware.pulse(number) never called
+    }
+  } by {
+    exchange_is_progress(self, old self, number, exchange_with(number))
+  }
 
   // A wheel that's known to be correct stays still, and so does a jammed one.
   claim every number, wheel in @wheels {
     if (old self).status(number) is :landed | :jammed {
       Hardware.pulse(number) never called and identical(wheel, (old @wheels)[number])
     }
+  }
+
+  // Each tick that finds the motors still brings the board nearer to rest.
+  claim Hardware.is_moving.calls.size == Int(not (old self).is_idle())
+  claim @work_left() <= (old self).work_left() - Int(Hardware.is_moving returned false) by {
+    prove every number in 0..@wheels.size {
+      @work_of(number) <= (old self).work_of(number) - Int(Hardware.pulse(number) called)
+    } by {
+      exchange_is_progress(self, old self, number, exchange_with(number))
+    }
+
+    prove @queue.size <= old @queue.size
+    prove not Hardware.is_moving returned false
+      or @queue.size < old @queue.size
+      or has_pulsed_any(0, @wheels.size)
+    prove not has_pulsed_any(0, @wheels.size)
+      or any number in 0..@wheels.size { @work_of(number) < (old self).work_of(number) }
+    work_adds_up(self, old self)
   }
 
   claim @has_same_setup(old self)
@@ -276,15 +315,16 @@ pub fn Board.tick(edit self) uses Hardware {
   var free_motors: Size = @motor_limit, place = 0, ticks_held: Size = 0
   while place < @queue.size and free_motors > 0 {
     invariant Hardware.pulse.calls.size + free_motors <= @motor_limit
+    invariant @queue.size <= old @queue.size
+    invariant (place == 0 and free_motors == @motor_limit) or has_pulsed_any(0, @wheels.size)
     invariant @has_same_setup(old self)
       and @patience == old @patience
       and identical(@spans, old @spans)
-    invariant every number in 0..@wheels.size { @has_noted_calls(old self, number) }
-    invariant every later in place..@queue.size {
-      every number in @spans[@queue[later].index].first..@spans[@queue[later].index].end {
-        not Hardware.is_home(number) called and not Hardware.pulse(number) called
-      }
+    invariant every number in 0..@wheels.size {
+      @has_noted(old self, number, exchange_with(number))
     }
+
+    invariant every later in place..@queue.size { is_untouched(@spans[@queue[later].index]) }
 
     span = @spans[@queue[place].index]
     @read_sensors(span)
@@ -316,82 +356,54 @@ pub fn Board.tick(edit self) uses Hardware {
 fn Board.read_sensors(edit self, span: Span) {
   proved require span.end <= @wheels.size
   claim every number in span.first..span.end { not @wheels[number].needs_reading }
-  claim @has_same_setup(old self)
+  claim @has_same_setup(old self) and @has_noted_readings(old self, span.first, span.end)
   claim before Hardware.is_home(number) {
     span.first <= number < span.end and not Hardware.is_home(number) called
   }
 
-  claim every number: Size {
-    (Hardware.is_home(number) called)
-      == (span.first <= number < span.end and (old @wheels)[number].needs_reading)
-  }
-
-  claim every number in 0..@wheels.size { identical(@wheels[number], (old self).as_read(number)) }
-
   for number in span.first..span.end {
-    invariant every other: Size {
-      (Hardware.is_home(other) called)
-        == (span.first <= other < number and (old @wheels)[other].needs_reading)
-    }
-
-    invariant every other in 0..@wheels.size {
-      identical(@wheels[other], (old self).as_read(other))
-    }
+    invariant @has_noted_readings(old self, span.first, number)
 
     edit wheel = @wheels[number]
     if wheel.needs_reading {
-      wheel.note_reading(@alphabets[wheel.alphabet_index], Hardware.is_home(number), @patience)
+      alphabet = @alphabets[wheel.alphabet_index]
+      is_home = Hardware.is_home(number)
+      proof history.reading_is_followed(wheel, @histories[number], alphabet, is_home, @patience)
+      wheel.note_reading(alphabet, is_home, @patience)
+      @histories = proof_only(with_event(@histories, number, history.answer(is_home)))
     }
   }
 }
 
 fn Board.pulse_wheels(edit self, span: Span, survey: Survey, motors: Size) {
-  proved require span.end <= @wheels.size and survey.longest_lag > 0
-  claim Hardware.pulse.calls.size <= motors
-  claim @has_same_setup(old self)
+  proved require span.end <= @wheels.size and survey.describes(@wheels[span.first..span.end])
+  proved require motors > 0 and survey.longest_lag > 0
+  proved require every number in span.first..span.end { not @wheels[number].needs_reading }
+  claim Hardware.pulse.calls.size <= motors and has_pulsed_any(span.first, span.end)
+  claim @has_same_setup(old self) and @has_noted_pulses(old self, span.first, span.end)
+  claim before Hardware.pulse(number) {
+    span.first <= number < span.end and not Hardware.pulse(number) called
+  }
 
   // A wheel that's known to be correct stays still, and so does a jammed one.
   claim before Hardware.pulse(number) {
     not (old self).is_counted_correct(number) and (old @wheels)[number].mode is not :jammed
   }
 
-  claim before Hardware.pulse(number) {
-    span.first <= number < span.end and not Hardware.pulse(number) called
-  }
-
-  claim every number: Size {
-    if Hardware.pulse(number) called {
-      span.first <= number < span.end and (old @wheels)[number].lag() > 0
-    }
-  }
-
-  claim every number, wheel in old @wheels {
-    identical(
-      @wheels[number],
-      if Hardware.pulse(number) called { wheel.after_pulse() } else { wheel },
-    )
-  }
-
   var ration = survey.ration(motors)
   for number in span.first..span.end {
     invariant Hardware.pulse.calls.size + ration.motors_left() <= motors
-    invariant every other: Size {
-      if Hardware.pulse(other) called {
-        span.first <= other < number and (old @wheels)[other].lag() > 0
-      }
-    }
-
-    invariant every other, wheel in old @wheels {
-      identical(
-        @wheels[other],
-        if Hardware.pulse(other) called { wheel.after_pulse() } else { wheel },
-      )
-    }
+    invariant @has_noted_pulses(old self, span.first, number)
+    invariant has_pulsed_any(span.first, number)
+      or (ration == survey.ration(motors)
+        and every other in span.first..number { @wheels[other].lag() != survey.longest_lag })
 
     edit wheel = @wheels[number]
     if ration.grant(wheel.lag()) {
       Hardware.pulse(number)
+      proof history.pulse_is_followed(wheel, @histories[number], @alphabets[wheel.alphabet_index])
       wheel.note_pulse()
+      @histories = proof_only(with_event(@histories, number, :pulse))
     }
   }
 }
@@ -403,6 +415,21 @@ pub fn Board.status(self, wheel: Size) -> Status {
   require wheel < @wheels.size
   claim (result is :jammed) == (@wheels[wheel].mode is :jammed)
   claim (result is :landed) == @is_counted_correct(wheel)
+
+  // A healthy wheel is never reported as jammed, and has landed only if it's really correct.
+  claim every start in 0..@flaps_of(wheel).size {
+    if @real_character(wheel, 0, start) is some(shown) {
+      result is :pending or (result is :landed and shown == @requested(wheel))
+    }
+  }
+
+  // Whatever went wrong before, a landed wheel is correct if it's been healthy since it was home.
+  claim if result is :landed { @histories[wheel].has(:home) }
+  claim every since, event in @histories[wheel] {
+    if result is :landed and event is :home and @real_character(wheel, since, 0) is some(shown) {
+      shown == @requested(wheel)
+    }
+  }
 
   if @wheels[wheel].mode is :jammed { return :jammed }
   if @wheels[wheel].has_landed() { :landed } else { :pending }
@@ -444,10 +471,11 @@ pub fn Board.jammed_wheels(self) -> List<Size> {
 pub fn Board.rehome(edit self, wheel: Size) {
   require wheel < @wheels.size
   claim @changes_only(old self, wheel) and @offset(wheel) == (old self).offset(wheel)
-  claim @wheels[wheel].is_fresh()
+  claim @is_fresh(wheel)
 
   enqueue(edit @queue, @field_of(wheel))
   @wheels[wheel].forget_position()
+  @histories = proof_only(@histories.with_item_at(wheel, []))
 }
 
 fn Board.field_of(self, wheel: Size) -> Field {
@@ -481,7 +509,7 @@ pub fn Board.learn_offset(edit self, wheel: Size, seen: Char) -> Calibration fai
   require wheel < @wheels.size
   claim succeeds == ((old self).is_counted_correct(wheel) and (old self).flaps_of(wheel).has(seen))
   claim if fails { identical(self, old self) }
-  claim @changes_only(old self, wheel) and @wheels[wheel].has_same_position((old @wheels)[wheel])
+  claim @changes_only(old self, wheel) and @has_same_position(old self, wheel)
 
   // The new offset explains the sighting, and so does the old one if the wheel was right.
   claim if succeeds { @counted_character(wheel) == seen }
@@ -516,7 +544,7 @@ pub fn Board.set_offset(edit self, wheel: Size, offset: Int) fails BadOffset {
   claim succeeds == (0 <= offset < (old self).flaps_of(wheel).size)
   claim if succeeds { @offset(wheel) == offset }
   claim if fails or offset == (old self).offset(wheel) { identical(self, old self) }
-  claim @changes_only(old self, wheel) and @wheels[wheel].has_same_position((old @wheels)[wheel])
+  claim @changes_only(old self, wheel) and @has_same_position(old self, wheel)
 
   flaps = @alphabet_of(wheel).flaps.size
   if not 0 <= offset < flaps { fail BadOffset { offset, flaps } }
@@ -528,86 +556,4 @@ fn Board.change_offset(edit self, number: Size, offset: u8) {
   enqueue(edit @queue, @field_of(number))
   edit wheel = @wheels[number]
   wheel.set_offset(@alphabets[wheel.alphabet_index], offset)
-}
-
-// The claims above are written in these terms.
-
-spec fn Board.flaps_of(self, number: Int) -> [Char] {
-  @alphabets[@wheels[number].alphabet_index].flaps
-}
-
-spec fn Board.requested(self, number: Int) -> Char { @flaps_of(number)[@wheels[number].target] }
-
-spec fn Board.can_show(self, span: Span, characters: [Char]) -> Bool {
-  characters.size == span.end - span.first
-    and every position, character in characters { @flaps_of(span.first + position).has(character) }
-}
-
-// The wheel has counted every pulse since home, and that puts it on its requested character.
-spec fn Board.is_counted_correct(self, number: Int) -> Bool {
-  wheel = @wheels[number]
-  wheel.mode is :counting
-    and not wheel.needs_reading
-    and @counted_character(number) == @requested(number)
-}
-
-spec fn Board.counted_character(self, number: Int) -> Char {
-  flaps = @flaps_of(number)
-  flaps[@wheels[number].counted_flap(flaps.size)]
-}
-
-spec fn Board.has_same_wheel(self, other: Board, number: Int) -> Bool {
-  identical(@wheels[number], other.wheels[number]) and @flaps_of(number) == other.flaps_of(number)
-}
-
-// Every other wheel is just as it was, and this one still has its alphabet and its request.
-spec fn Board.changes_only(self, earlier: Board, changed: Int) -> Bool {
-  @wheels.size == earlier.wheels.size
-    and @flaps_of(changed) == earlier.flaps_of(changed)
-    and @requested(changed) == earlier.requested(changed)
-    and every number in 0..@wheels.size { number == changed or @has_same_wheel(earlier, number) }
-}
-
-// Every wheel has the same alphabet, offset and request on both boards.
-spec fn Board.has_same_setup(self, other: Board) -> Bool {
-  identical(@alphabets, other.alphabets)
-    and @wheels.size == other.wheels.size
-    and every number, wheel in @wheels { wheel.has_same_setup(other.wheels[number]) }
-}
-
-// What a wheel becomes with the answer that its sensor has given, if it was asked.
-spec fn Board.as_read(self, number: Size) -> Wheel {
-  wheel = @wheels[number]
-  if Hardware.is_home(number) called {
-    wheel.after_reading(
-      @alphabets[wheel.alphabet_index],
-      Hardware.is_home(number) returned true,
-      @patience,
-    )
-  } else {
-    wheel
-  }
-}
-
-// The wheel was read only if it had to be, was pulsed only if it then had flaps to go, and has
-// changed in no other way.
-spec fn Board.has_noted_calls(self, earlier: Board, number: Size) -> Bool {
-  as_read = earlier.as_read(number)
-  (not Hardware.is_home(number) called or earlier.wheels[number].needs_reading)
-    and if Hardware.pulse(number) called {
-      as_read.lag() > 0
-        and not as_read.needs_reading
-        and identical(@wheels[number], as_read.after_pulse())
-    } else {
-      identical(@wheels[number], as_read)
-    }
-}
-
-proof fn idle_fields_are_finished(board: Board, fields: Size) {
-  require fields <= board.spans.size
-  claim if board.queue.is_empty() and fields > 0 {
-    every number in 0..board.spans[fields - 1].end { board.wheels[number].is_finished() }
-  }
-
-  if fields > 0 { idle_fields_are_finished(board, fields - 1) }
 }

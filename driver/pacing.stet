@@ -17,9 +17,15 @@ pub data Survey {
 pub fn Survey.of(wheels: [Wheel]) -> Survey {
   claim (result.unfinished == 0) == wheels.all(wheel => wheel.lag() == 0)
   claim (result.unfinished == 0) == (result.longest_lag == 0)
+  claim result.describes(wheels)
 
   var unfinished = 0, longest_lag = 0, laggards = 0
-  for wheel in wheels {
+  for at, wheel in wheels {
+    invariant unfinished == wheels[..at].count(each => each.lag() > 0)
+    invariant laggards == wheels[..at].count(each => each.lag() == longest_lag)
+    invariant every each in wheels[..at] { each.lag() <= longest_lag }
+    invariant longest_lag == 0 or laggards > 0
+
     lag = wheel.lag()
     unfinished += Int(lag > 0)
     if lag > longest_lag { (longest_lag, laggards) = (lag, 0) }
@@ -64,3 +70,10 @@ pub fn Ration.grant(edit self, lag: Size) -> Bool {
 }
 
 pub spec fn Ration.motors_left(self) -> Int { @for_laggards + @for_runners_up }
+
+pub spec fn Survey.describes(self, wheels: [Wheel]) -> Bool {
+  @unfinished == wheels.count(wheel => wheel.lag() > 0)
+    and @laggards == wheels.count(wheel => wheel.lag() == @longest_lag)
+    and (@longest_lag == 0 or @laggards > 0)
+    and every wheel in wheels { wheel.lag() <= @longest_lag }
+}

@@ -103,6 +103,20 @@ pub fn Wheel.note_reading(edit self, alphabet: Alphabet, is_home: Bool, patience
   // Whatever was missed, the count is right again at home.
   claim if is_home { @count == 0 and @mode is :counting | :jammed }
 
+  // Whatever the sensor says, the wheel is nearer to landing or to being called jammed.
+  claim if old @needs_reading and (old self).fits(alphabet) {
+    @work_left(alphabet.flaps.size) < (old self).work_left(alphabet.flaps.size)
+  }
+
+  // A true reading keeps the count true, and never makes a wheel that's in step look jammed.
+  claim every past_home in 0..alphabet.flaps.size {
+    if old @needs_reading
+        and is_home == (past_home == 0)
+        and (old self).is_in_step(alphabet.flaps.size, past_home) {
+      @is_in_step(alphabet.flaps.size, past_home)
+    }
+  }
+
   @needs_reading = false
   is_home_due = @count == alphabet.flaps.size - 1
 
@@ -195,3 +209,42 @@ pub fn Wheel.after_reading(self, alphabet: Alphabet, is_home: Bool, patience: u8
 }
 
 pub spec fn Wheel.after_pulse(self) -> Wheel { Wheel { ..self, needs_reading: true } }
+
+// What the driver believes is true of a wheel that really stands `past_home` flaps past home, or
+// will once its motor stops.
+pub spec fn Wheel.is_in_step(self, lap: Int, past_home: Int) -> Bool {
+  // This is where the wheel stood when its count was taken.
+  counted = if @needs_reading {
+    if past_home == 0 { lap - 1 } else { past_home - 1 }
+  } else {
+    past_home
+  }
+
+  0 <= past_home < lap and match @mode {
+    :unread => true
+    :seeking => 1 <= @count <= counted
+    :counting => @count == counted
+    :jammed => false
+  }
+}
+
+// Falls with every pulse and every reading, whatever the sensor says, so no wheel turns forever.
+pub spec fn Wheel.work_left(self, lap: Int) -> Int {
+  opaque
+
+  claim result >= 0
+
+  strikes_left = 255 - @strikes
+
+  // A wheel never goes back to an earlier stage, and each has fewer than 256 * 256 steps.
+  (stage, steps) = match @mode {
+    :unread => (4, 0)
+    :counting if @needs_reading and @to_go == 0 => (4, 0)
+    :counting if @count + @to_go >= lap => (3, Int(@to_go))
+    :seeking => (2, 255 - @count + strikes_left)
+    :counting => (1, 256 * strikes_left + @to_go)
+    :jammed => (0, 0)
+  }
+
+  2 * (256 * 256 * stage + steps) + Int(not @needs_reading)
+}

@@ -1,0 +1,87 @@
+// How a healthy wheel behaves. This is all that the proofs assume of real wheels, and none of it is
+// built.
+
+import ./alphabet { Alphabet }
+import ./wheel { Wheel }
+
+// What has passed between the driver and one wheel: a pulse, or an answer from its sensor.
+pub type Event = pulse | home | away
+
+// Returns how many flaps past home a wheel is, if it was `start` past home before event `since` and
+// has been healthy from then on. So each pulse has dropped one flap, and its sensor has told the
+// truth. Returns none if the answers rule that out.
+pub spec fn healthy_position(events: [Event], lap: Int, since: Int, start: Int) -> Int? {
+  claim if result is some(past_home) { 0 <= past_home < lap }
+
+  if events.size <= max(since, 0) {
+    return if 0 <= start < lap { start } else { none }
+  }
+
+  past_home = try healthy_position(events[..events.size - 1], lap, since, start)
+  match events[events.size - 1] {
+    :pulse => if past_home + 1 < lap { past_home + 1 } else { 0 }
+    :home => if past_home == 0 { past_home } else { none }
+    :away => if past_home != 0 { past_home } else { none }
+  }
+}
+
+// The claims about healthy wheels would be empty if no history counted as healthy.
+pub proof fn a_working_wheel_is_healthy(events: [Event], lap: Size, since: Size, start: Size) {
+  require since <= events.size, start < lap
+  claim healthy_position(events[..since], lap, since, start) == start
+  claim if healthy_position(events, lap, since, start) is some(past_home) {
+    healthy_position(events + [answer(past_home == 0)], lap, since, start) == past_home
+      and healthy_position(events + [Event.pulse], lap, since, start) == (past_home + 1) % lap
+  }
+}
+
+pub spec fn answer(is_home: Bool) -> Event {
+  if is_home { :home } else { :away }
+}
+
+pub spec fn with_event(histories: [List<Event>], wheel: Int, event: Event) -> [List<Event>] {
+  histories.with_item_at(wheel, histories[wheel] + [event])
+}
+
+// A wheel that has been healthy all along is in step, wherever it started. So is one that has been
+// healthy since it was at home, unless it had already used up its patience. Only a wheel that has
+// been at home is counting.
+pub spec fn follows(wheel: Wheel, events: [Event], lap: Int) -> Bool {
+  opaque
+  from_any_start = every start in 0..lap {
+    if healthy_position(events, lap, 0, start) is some(past_home) {
+      wheel.is_in_step(lap, past_home)
+    }
+  }
+
+  from_any_home = every since, event in events {
+    if event is :home and healthy_position(events, lap, since, 0) is some(past_home) {
+      wheel.mode is :jammed or wheel.is_in_step(lap, past_home)
+    }
+  }
+
+  from_any_start and from_any_home and (wheel.mode is not :counting or events.has(:home))
+}
+
+pub proof fn reading_is_followed(
+  wheel: Wheel,
+  events: [Event],
+  alphabet: Alphabet,
+  is_home: Bool,
+  patience: u8,
+) {
+  require wheel.fits(alphabet), wheel.needs_reading, follows(wheel, events, alphabet.flaps.size)
+  claim follows(
+    wheel.after_reading(alphabet, is_home, patience),
+    events + [answer(is_home)],
+    alphabet.flaps.size,
+  )
+}
+
+pub proof fn pulse_is_followed(wheel: Wheel, events: [Event], alphabet: Alphabet) {
+  require wheel.fits(alphabet),
+    not wheel.needs_reading,
+    wheel.lag() > 0,
+    follows(wheel, events, alphabet.flaps.size)
+  claim follows(wheel.after_pulse(), events + [Event.pulse], alphabet.flaps.size)
+}

@@ -1,0 +1,160 @@
+// The terms in which the claims of splitflap.stet are written.
+
+part of splitflap
+
+spec fn Board.flaps_of(self, number: Int) -> [Char] {
+  @alphabets[@wheels[number].alphabet_index].flaps
+}
+
+spec fn Board.requested(self, number: Int) -> Char { @flaps_of(number)[@wheels[number].target] }
+
+spec fn Board.can_show(self, span: Span, characters: [Char]) -> Bool {
+  characters.size == span.end - span.first
+    and every position, character in characters { @flaps_of(span.first + position).has(character) }
+}
+
+// The wheel has counted every pulse since home, and that puts it on its requested character.
+spec fn Board.is_counted_correct(self, number: Int) -> Bool {
+  wheel = @wheels[number]
+  wheel.mode is :counting
+    and not wheel.needs_reading
+    and @counted_character(number) == @requested(number)
+}
+
+spec fn Board.counted_character(self, number: Int) -> Char {
+  flaps = @flaps_of(number)
+  flaps[@wheels[number].counted_flap(flaps.size)]
+}
+
+// What a wheel really shows, if its offset is right and `healthy_position` knows where it is.
+spec fn Board.real_character(self, number: Int, since: Int, start: Int) -> Char? {
+  wheel = @wheels[number]
+  flaps = @flaps_of(number)
+  past_home = try history.healthy_position(@histories[number], flaps.size, since, start)
+  flaps[(wheel.offset + past_home) % flaps.size]
+}
+
+spec fn Board.has_same_wheel(self, other: Board, number: Int) -> Bool {
+  identical(@wheels[number], other.wheels[number])
+    and @flaps_of(number) == other.flaps_of(number)
+    and @histories[number] == other.histories[number]
+}
+
+// The sensor has told both boards the same about this wheel.
+spec fn Board.has_same_position(self, other: Board, number: Int) -> Bool {
+  @wheels[number].has_same_position(other.wheels[number])
+    and @histories[number] == other.histories[number]
+}
+
+spec fn Board.is_fresh(self, number: Int) -> Bool {
+  @wheels[number].is_fresh() and @histories[number].is_empty()
+}
+
+// Every other wheel is just as it was, and this one still has its alphabet and its request.
+spec fn Board.changes_only(self, earlier: Board, changed: Int) -> Bool {
+  @wheels.size == earlier.wheels.size
+    and @flaps_of(changed) == earlier.flaps_of(changed)
+    and @requested(changed) == earlier.requested(changed)
+    and every number in 0..@wheels.size { number == changed or @has_same_wheel(earlier, number) }
+}
+
+// Every wheel has the same alphabet, offset and request on both boards.
+spec fn Board.has_same_setup(self, other: Board) -> Bool {
+  identical(@alphabets, other.alphabets)
+    and @wheels.size == other.wheels.size
+    and every number, wheel in @wheels { wheel.has_same_setup(other.wheels[number]) }
+}
+
+spec fn Board.work_of(self, number: Int) -> Int {
+  opaque
+
+  require 0 <= number < @wheels.size
+
+  claim result >= 0
+
+  @wheels[number].work_left(@flaps_of(number).size)
+}
+
+// This bounds the ticks that a board needs to come to rest, though very loosely.
+internal spec fn Board.work_left(self) -> Int {
+  opaque
+
+  claim result >= Int(not @is_idle())
+
+  @queue.size + range_list(0, @wheels.size).sum(number => @work_of(number))
+}
+
+// The terms below are about the calls that a function has made to the hardware so far.
+
+// What has passed between the driver and one wheel.
+spec data Exchange { was_read: Bool, said_home: Bool, was_pulsed: Bool }
+
+spec fn exchange_with(number: Size) -> Exchange {
+  Exchange {
+    was_read: Hardware.is_home(number) called,
+    said_home: Hardware.is_home(number) returned true,
+    was_pulsed: Hardware.pulse(number) called,
+  }
+}
+
+spec fn Exchange.reading(self) -> [Event] {
+  if @was_read { [history.answer(@said_home)] } else { [] }
+}
+
+spec fn Exchange.pulse(self) -> [Event] {
+  if @was_pulsed { [:pulse] } else { [] }
+}
+
+spec fn is_untouched(span: Span) -> Bool {
+  every number in span.first..span.end {
+    not Hardware.is_home(number) called and not Hardware.pulse(number) called
+  }
+}
+
+spec fn has_pulsed_any(first: Size, end: Size) -> Bool {
+  any number in first..end { Hardware.pulse(number) called }
+}
+
+// What a wheel becomes with the answer that its sensor has given, if it was asked.
+spec fn Board.as_read(self, number: Size, exchange: Exchange) -> Wheel {
+  wheel = @wheels[number]
+  if not exchange.was_read { return wheel }
+  wheel.after_reading(@alphabets[wheel.alphabet_index], exchange.said_home, @patience)
+}
+
+// The wheel was read only if it had to be, was pulsed only if it then had flaps to go, and has
+// changed in no other way.
+spec fn Board.has_noted(self, earlier: Board, number: Size, exchange: Exchange) -> Bool {
+  as_read = earlier.as_read(number, exchange)
+  (not exchange.was_read or earlier.wheels[number].needs_reading)
+    and (not exchange.was_pulsed or (as_read.lag() > 0 and not as_read.needs_reading))
+    and identical(
+      @wheels[number],
+      if exchange.was_pulsed { as_read.after_pulse() } else { as_read },
+    )
+    and @histories[number] == earlier.histories[number] + exchange.reading() + exchange.pulse()
+}
+
+// Of the wheels in a range, just those that needed it have been read.
+spec fn Board.has_noted_readings(self, earlier: Board, first: Size, end: Size) -> Bool {
+  (every number: Size {
+    (Hardware.is_home(number) called)
+      == (first <= number < end and earlier.wheels[number].needs_reading)
+  })
+    and every number in 0..@wheels.size {
+      identical(@wheels[number], earlier.as_read(number, exchange_with(number)))
+        and @histories[number] == earlier.histories[number] + exchange_with(number).reading()
+    }
+}
+
+// Of the wheels in a range, only some that had flaps to go have been pulsed.
+spec fn Board.has_noted_pulses(self, earlier: Board, first: Size, end: Size) -> Bool {
+  (every number: Size {
+    if Hardware.pulse(number) called { first <= number < end and earlier.wheels[number].lag() > 0 }
+  })
+    and every number, wheel in earlier.wheels {
+      noted = if Hardware.pulse(number) called { wheel.after_pulse() } else { wheel }
+      identical(@wheels[number], noted)
+        and @histories[number] == earlier.histories[number] + exchange_with(number).pulse()
+    }
+}
