@@ -1,44 +1,34 @@
 // This file is only here for its proofs, and the package's users can't import it.
 
-import ./driver/wheel { Wheel }
-import ./splitflap { Alphabet, Board, Hardware }
+import ./splitflap { Board, Hardware, idle_wheel_is_correct }
 
-// Drives one healthy wheel, which starts `start` flaps past home, for as long as it asks for
-// pulses. Returns the character that it then really shows.
-pub fn drive_healthy_wheel(
-  alphabet: Alphabet,
-  offset: u8,
-  start: u8,
-  target: u8,
-  patience: u8,
-) -> Char {
-  require offset < alphabet.flaps.size, start < alphabet.flaps.size, target < alphabet.flaps.size
-  claim result == alphabet.flaps[target]
-  claim terminates
-  claim never panics
+// Ticks any board, whatever has been asked of it so far, on any hardware.
+pub fn keep_ticking(edit board: Board, ticks: Size) {
+  // The board comes to rest, even if its sensors lie. Only motors that never stop can prevent it.
+  spec needed = (old board).work_left()
+  claim board.is_idle()
+    or ticks - Hardware.is_moving.calls.count(call => call.result == true) < needed
 
-  lap = alphabet.flaps.size
-  var wheel = Wheel.new(0), past_home: Size = start
-  wheel.set_offset(alphabet, offset)
-  wheel.aim(alphabet, target)
-  wheel.note_reading(alphabet, past_home == 0, patience)
-  while wheel.lag() > 0 {
-    invariant wheel.fits(alphabet) and wheel.offset == offset and wheel.target == target
-    invariant past_home < lap
-    invariant if wheel.mode is :counting {
-      wheel.count == past_home
-    } else {
-      wheel.mode is :seeking and 1 <= wheel.count <= past_home
+  // Then each healthy wheel really shows its latest character, wherever it started.
+  claim every wheel in 0..board.wheel_count() {
+    every start: u8 {
+      if board.is_idle() and board.real_character(wheel, 0, start) is some(shown) {
+        shown == (old board).requested(wheel) and board.status(wheel) is :landed
+      }
     }
-
-    decreases if wheel.mode is :counting { Int(wheel.to_go) } else { 2 * lap - past_home }
-
-    wheel.note_pulse()
-    past_home = if past_home + 1 < lap { past_home + 1 } else { 0 }
-    wheel.note_reading(alphabet, past_home == 0, patience)
+  } by {
+    prove board.requested(wheel) == (old board).requested(wheel)
+    idle_wheel_is_correct(board, wheel)
   }
 
-  alphabet.flaps[(offset + past_home) % lap]
+  for tick in 0..ticks {
+    invariant board.has_same_setup(old board)
+    invariant board.is_idle()
+      or board.work_left() + tick - Hardware.is_moving.calls.count(call => call.result == true)
+        <= needed
+
+    board.tick()
+  }
 }
 
 // A provider that doesn't use the heap, and may give any answers.
@@ -53,6 +43,7 @@ Pins is Hardware {
 // On `tick` itself, this claim would forbid its callers' providers to allocate too.
 pub fn tick_without_allocating(edit board: Board, edit pins: Pins) {
   claim never allocates
+  claim never panics
 
   with Hardware = edit pins { board.tick() }
 }

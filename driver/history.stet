@@ -11,7 +11,7 @@ pub type Event = pulse | home | away
 // has been healthy from then on. So each pulse has dropped one flap, and its sensor has told the
 // truth. Returns none if the answers rule that out.
 pub spec fn healthy_position(events: [Event], lap: Int, since: Int, start: Int) -> Int? {
-  claim if result is some(past_home) { 0 <= past_home < lap }
+  claim if result is some(past_home) { 0 <= start < lap and 0 <= past_home < lap }
 
   if events.size <= max(since, 0) {
     return if 0 <= start < lap { start } else { none }

@@ -2,11 +2,15 @@
 
 part of splitflap
 
+internal spec fn Board.wheel_count(self) -> Int { @wheels.size }
+
 spec fn Board.flaps_of(self, number: Int) -> [Char] {
   @alphabets[@wheels[number].alphabet_index].flaps
 }
 
-spec fn Board.requested(self, number: Int) -> Char { @flaps_of(number)[@wheels[number].target] }
+internal spec fn Board.requested(self, number: Int) -> Char {
+  @flaps_of(number)[@wheels[number].target]
+}
 
 spec fn Board.can_show(self, span: Span, characters: [Char]) -> Bool {
   characters.size == span.end - span.first
@@ -27,7 +31,7 @@ spec fn Board.counted_character(self, number: Int) -> Char {
 }
 
 // What a wheel really shows, if its offset is right and `healthy_position` knows where it is.
-spec fn Board.real_character(self, number: Int, since: Int, start: Int) -> Char? {
+internal spec fn Board.real_character(self, number: Int, since: Int, start: Int) -> Char? {
   wheel = @wheels[number]
   flaps = @flaps_of(number)
   past_home = try history.healthy_position(@histories[number], flaps.size, since, start)
@@ -59,7 +63,7 @@ spec fn Board.changes_only(self, earlier: Board, changed: Int) -> Bool {
 }
 
 // Every wheel has the same alphabet, offset and request on both boards.
-spec fn Board.has_same_setup(self, other: Board) -> Bool {
+internal spec fn Board.has_same_setup(self, other: Board) -> Bool {
   identical(@alphabets, other.alphabets)
     and @wheels.size == other.wheels.size
     and every number, wheel in @wheels { wheel.has_same_setup(other.wheels[number]) }
