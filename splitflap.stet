@@ -7,7 +7,7 @@ part driver/terms, proofs/board
 
 import ./driver/alphabet as alphabets
 import ./driver/history { Event, follows, with_event }
-import ./driver/pacing { Survey }
+import ./driver/pacing { Survey, land_together }
 import ./driver/wheel { Wheel }
 
 pub type Alphabet = alphabets.Alphabet
@@ -287,6 +287,13 @@ pub fn Board.tick(edit self) uses Hardware {
     if (old self).status(number) is :landed | :jammed {
       Hardware.pulse(number) never called and identical(wheel, (old @wheels)[number])
     }
+  } by {
+    exchange_is_progress(self, old self, number, exchange_with(number))
+  }
+
+  // A whole score lands together.
+  claim every span in @spans {
+    if has_pulsed_any(span.first, span.end) { @has_paced(span) }
   }
 
   // Each tick that finds the motors still brings the board nearer to rest.
@@ -324,11 +331,21 @@ pub fn Board.tick(edit self) uses Hardware {
       @has_noted(old self, number, exchange_with(number))
     }
 
+    invariant every each in @spans {
+      if has_pulsed_any(each.first, each.end) { @has_paced(each) }
+    }
+
     invariant every later in place..@queue.size { is_untouched(@spans[@queue[later].index]) }
 
     span = @spans[@queue[place].index]
-    @read_sensors(span)
-    survey = Survey.of(@wheels[span.first..span.end])
+    prove every each in @spans {
+      each == span or each.end <= span.first or span.end <= each.first
+    }
+
+    prove is_untouched(span)
+    survey = @advance(span, free_motors, ticks_held)
+    prove @has_same_setup(old self)
+    prove every number in 0..@wheels.size { @has_noted(old self, number, exchange_with(number)) }
     if survey.unfinished == 0 {
       _ = @queue.remove(place)
       continue
@@ -336,27 +353,65 @@ pub fn Board.tick(edit self) uses Hardware {
 
     // A field holds all the motors that its landing will need, from its first flap. If it has to
     // wait for them, so do the fields behind it, or small changes could keep a large one out.
-    motors = min(survey.unfinished, @motor_limit)
-    if motors > free_motors {
-      // It can still set off, if its later wheels aren't due until the fields ahead have landed.
-      if survey.motors_within(@wheels[span.first..span.end], ticks_held) <= free_motors {
-        @pulse_wheels(span, survey, survey.laggards)
-      }
-
-      return
-    }
-
+    motors = survey.motors_to_land(@motor_limit)
+    if motors > free_motors { return }
     free_motors -= motors
     ticks_held = max(ticks_held, survey.longest_lag)
-    @pulse_wheels(span, survey, motors)
     place += 1
   }
+}
+
+// Gives one field its part of a tick. The fields ahead of it have left it `free_motors`, and will
+// hold the rest for `ticks_held`.
+fn Board.advance(edit self, span: Span, free_motors: Size, ticks_held: Size) -> Survey {
+  proved require span.end <= @wheels.size and 0 < free_motors <= @motor_limit
+  claim before Hardware.is_home(number) {
+    span.first <= number < span.end
+      and not Hardware.is_home(number) called
+      and not Hardware.pulse called
+  }
+
+  claim before Hardware.pulse(number) {
+    span.first <= number < span.end and not Hardware.pulse(number) called
+  }
+
+  claim Hardware.pulse.calls.size <= min(result.unfinished, free_motors)
+  claim @has_same_setup(old self) and @has_same_other_fields(old self, span)
+  claim every number: Size {
+    span.first <= number < span.end
+      or not (Hardware.is_home(number) called or Hardware.pulse(number) called)
+  }
+
+  claim every number in 0..@wheels.size { @has_noted(old self, number, exchange_with(number)) }
+  claim if has_pulsed_any(span.first, span.end) { @has_paced(span) }
+  claim if result.unfinished == 0 {
+    every number in span.first..span.end { @wheels[number].is_finished() }
+  }
+
+  claim if 0 < min(result.unfinished, @motor_limit) <= free_motors {
+    has_pulsed_any(span.first, span.end)
+  }
+
+  @read_sensors(span)
+  survey = Survey.of(@wheels[span.first..span.end])
+  if survey.unfinished == 0 { return survey }
+
+  motors = survey.motors_to_land(@motor_limit)
+  if motors <= free_motors {
+    @pulse_wheels(span, survey, motors)
+  } else if survey.motors_within(@wheels[span.first..span.end], ticks_held) <= free_motors {
+    // It can still set off, since its later wheels aren't due until the fields ahead have landed.
+    @pulse_wheels(span, survey, survey.laggards)
+  }
+
+  survey
 }
 
 fn Board.read_sensors(edit self, span: Span) {
   proved require span.end <= @wheels.size
   claim every number in span.first..span.end { not @wheels[number].needs_reading }
   claim @has_same_setup(old self) and @has_noted_readings(old self, span.first, span.end)
+  claim @has_same_other_fields(old self, span)
   claim before Hardware.is_home(number) {
     span.first <= number < span.end and not Hardware.is_home(number) called
   }
@@ -379,8 +434,19 @@ fn Board.pulse_wheels(edit self, span: Span, survey: Survey, motors: Size) {
   proved require span.end <= @wheels.size and survey.describes(@wheels[span.first..span.end])
   proved require motors > 0 and survey.longest_lag > 0
   proved require every number in span.first..span.end { not @wheels[number].needs_reading }
+  proved require survey.longest_lag > 1 or motors == min(survey.unfinished, @motor_limit)
+  claim @has_paced(span) by {
+    spec wheels = @wheels[span.first..span.end]
+    if survey.longest_lag == 1 {
+      prove wheels.count(each => each.is_one_flap_away()) == survey.laggards
+      prove survey.laggards == survey.unfinished
+      prove wheels.count(each => each.needs_reading) == motors
+    }
+  }
+
   claim Hardware.pulse.calls.size <= motors and has_pulsed_any(span.first, span.end)
   claim @has_same_setup(old self) and @has_noted_pulses(old self, span.first, span.end)
+  claim @has_same_other_fields(old self, span)
   claim before Hardware.pulse(number) {
     span.first <= number < span.end and not Hardware.pulse(number) called
   }
@@ -394,6 +460,17 @@ fn Board.pulse_wheels(edit self, span: Span, survey: Survey, motors: Size) {
   for number in span.first..span.end {
     invariant Hardware.pulse.calls.size + ration.motors_left() <= motors
     invariant @has_noted_pulses(old self, span.first, number)
+    invariant ration.is_left_of(survey.ration(motors))
+    invariant if survey.longest_lag == 1 {
+      @wheels[span.first..number].count(each => each.needs_reading) + ration.motors_left() == motors
+        and ration.motors_left()
+          == max(motors - (old @wheels)[span.first..number].count(each => each.lag() == 1), 0)
+    } else {
+      every other in span.first..number {
+        if Hardware.pulse(other) called { @wheels[other].lag() > 1 }
+      }
+    }
+
     invariant has_pulsed_any(span.first, number)
       or (ration == survey.ration(motors)
         and every other in span.first..number { @wheels[other].lag() != survey.longest_lag })

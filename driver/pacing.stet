@@ -35,6 +35,8 @@ pub fn Survey.of(wheels: [Wheel]) -> Survey {
   Survey { unfinished, longest_lag, laggards }
 }
 
+pub fn Survey.motors_to_land(self, motor_limit: Size) -> Size { min(@unfinished, motor_limit) }
+
 // Counts the wheels that may have started within some ticks, if the laggards start now.
 pub fn Survey.motors_within(self, wheels: [Wheel], ticks: Size) -> Int {
   // A wheel that's looking for home may find it at any tick, and then all the others may be due.
@@ -71,9 +73,26 @@ pub fn Ration.grant(edit self, lag: Size) -> Bool {
 
 pub spec fn Ration.motors_left(self) -> Int { @for_laggards + @for_runners_up }
 
+pub spec fn Ration.is_left_of(self, whole: Ration) -> Bool {
+  @longest_lag == whole.longest_lag
+    and @for_laggards <= whole.for_laggards
+    and @for_runners_up <= whole.for_runners_up
+}
+
 pub spec fn Survey.describes(self, wheels: [Wheel]) -> Bool {
   @unfinished == wheels.count(wheel => wheel.lag() > 0)
     and @laggards == wheels.count(wheel => wheel.lag() == @longest_lag)
     and (@longest_lag == 0 or @laggards > 0)
     and every wheel in wheels { wheel.lag() <= @longest_lag }
+}
+
+// No wheel drops its last flap while another has further to go, or is looking for home. When one
+// does, so do all the others that the motors allow. A wheel that needs reading is one in motion.
+pub spec fn land_together(wheels: [Wheel], motor_limit: Int) -> Bool {
+  opaque
+  if any wheel in wheels { wheel.needs_reading and wheel.is_one_flap_away() } {
+    (every wheel in wheels { wheel.is_one_flap_away() or wheel.is_finished() })
+      and wheels.count(wheel => wheel.needs_reading)
+        == min(wheels.count(wheel => wheel.is_one_flap_away()), motor_limit)
+  }
 }

@@ -62,6 +62,14 @@ spec fn Board.changes_only(self, earlier: Board, changed: Int) -> Bool {
     and every number in 0..@wheels.size { number == changed or @has_same_wheel(earlier, number) }
 }
 
+spec fn Board.has_same_other_fields(self, earlier: Board, changed: Span) -> Bool {
+  every span in @spans {
+    if span.end <= changed.first or changed.end <= span.first {
+      identical(@wheels[span.first..span.end], earlier.wheels[span.first..span.end])
+    }
+  }
+}
+
 // Every wheel has the same alphabet, offset and request on both boards.
 internal spec fn Board.has_same_setup(self, other: Board) -> Bool {
   identical(@alphabets, other.alphabets)
@@ -101,12 +109,12 @@ spec fn exchange_with(number: Size) -> Exchange {
   }
 }
 
-spec fn Exchange.reading(self) -> [Event] {
-  if @was_read { [history.answer(@said_home)] } else { [] }
+spec fn Exchange.with_reading(self, events: [Event]) -> [Event] {
+  if @was_read { events + [history.answer(@said_home)] } else { events }
 }
 
-spec fn Exchange.pulse(self) -> [Event] {
-  if @was_pulsed { [:pulse] } else { [] }
+spec fn Exchange.with_pulse(self, events: [Event]) -> [Event] {
+  if @was_pulsed { events + [Event.pulse] } else { events }
 }
 
 spec fn is_untouched(span: Span) -> Bool {
@@ -119,6 +127,13 @@ spec fn has_pulsed_any(first: Size, end: Size) -> Bool {
   any number in first..end { Hardware.pulse(number) called }
 }
 
+// The wheels that have been pulsed are the field's wheels in motion, and they land together.
+spec fn Board.has_paced(self, span: Span) -> Bool {
+  (every number in span.first..span.end {
+    @wheels[number].needs_reading == (Hardware.pulse(number) called)
+  }) and land_together(@wheels[span.first..span.end], @motor_limit)
+}
+
 // What a wheel becomes with the answer that its sensor has given, if it was asked.
 spec fn Board.as_read(self, number: Size, exchange: Exchange) -> Wheel {
   wheel = @wheels[number]
@@ -129,6 +144,7 @@ spec fn Board.as_read(self, number: Size, exchange: Exchange) -> Wheel {
 // The wheel was read only if it had to be, was pulsed only if it then had flaps to go, and has
 // changed in no other way.
 spec fn Board.has_noted(self, earlier: Board, number: Size, exchange: Exchange) -> Bool {
+  opaque
   as_read = earlier.as_read(number, exchange)
   (not exchange.was_read or earlier.wheels[number].needs_reading)
     and (not exchange.was_pulsed or (as_read.lag() > 0 and not as_read.needs_reading))
@@ -136,7 +152,7 @@ spec fn Board.has_noted(self, earlier: Board, number: Size, exchange: Exchange) 
       @wheels[number],
       if exchange.was_pulsed { as_read.after_pulse() } else { as_read },
     )
-    and @histories[number] == earlier.histories[number] + exchange.reading() + exchange.pulse()
+    and @histories[number] == exchange.with_pulse(exchange.with_reading(earlier.histories[number]))
 }
 
 // Of the wheels in a range, just those that needed it have been read.
@@ -147,7 +163,7 @@ spec fn Board.has_noted_readings(self, earlier: Board, first: Size, end: Size) -
   })
     and every number in 0..@wheels.size {
       identical(@wheels[number], earlier.as_read(number, exchange_with(number)))
-        and @histories[number] == earlier.histories[number] + exchange_with(number).reading()
+        and @histories[number] == exchange_with(number).with_reading(earlier.histories[number])
     }
 }
 
@@ -159,6 +175,6 @@ spec fn Board.has_noted_pulses(self, earlier: Board, first: Size, end: Size) -> 
     and every number, wheel in earlier.wheels {
       noted = if Hardware.pulse(number) called { wheel.after_pulse() } else { wheel }
       identical(@wheels[number], noted)
-        and @histories[number] == earlier.histories[number] + exchange_with(number).pulse()
+        and @histories[number] == exchange_with(number).with_pulse(earlier.histories[number])
     }
 }

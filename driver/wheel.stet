@@ -194,6 +194,8 @@ pub spec fn Wheel.counted_flap(self, lap: Int) -> Int {
   if ahead < lap { ahead } else { ahead - lap }
 }
 
+pub spec fn Wheel.is_one_flap_away(self) -> Bool { @mode is :counting and @to_go == 1 }
+
 pub spec fn Wheel.is_finished(self) -> Bool {
   not @needs_reading and (@mode is :jammed or (@mode is :counting and @to_go == 0))
 }

@@ -26,6 +26,10 @@ proof fn exchange_is_progress(board: Board, earlier: Board, number: Size, exchan
   require number < board.wheels.size, board.has_same_setup(earlier)
   require board.has_noted(earlier, number, exchange)
   claim board.work_of(number) <= earlier.work_of(number) - Int(exchange.was_pulsed)
+  claim if earlier.status(number) is :landed | :jammed {
+    not exchange.was_pulsed and identical(board.wheels[number], earlier.wheels[number])
+  }
+
   claim if exchange.was_pulsed and board.wheels[number].mode is :counting {
     board.counted_character(number) != board.requested(number)
   }
