@@ -592,6 +592,14 @@ pub fn Board.learn_offset(edit self, wheel: Size, seen: Char) -> Calibration fai
   claim if succeeds { @counted_character(wheel) == seen }
   claim if seen == (old self).requested(wheel) { identical(self, old self) }
 
+  // It's certain exactly when every flap that could have been seen leads on to the same characters.
+  claim if succeeds {
+    alphabet = @alphabets[@wheels[wheel].alphabet_index]
+    counted = @wheels[wheel].counted_flap(alphabet.flaps.size)
+    (result is :certain)
+      == every flap, shown in alphabet.flaps { shown != seen or alphabet.runs_alike(flap, counted) }
+  }
+
   if not @wheels[wheel].has_landed() { fail :not_landed }
   alphabet = @alphabet_of(wheel)
   flap = alphabet.find(seen) else fail :no_flap(seen)

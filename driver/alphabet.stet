@@ -33,6 +33,7 @@ pub fn Alphabet.find(self, character: Char) -> u8? {
 pub fn Alphabet.after(self, flap: Size, steps: Size) -> u8 {
   require flap < @flaps.size, steps < @flaps.size
   claim result < @flaps.size
+  claim result == (flap + steps) % @flaps.size
 
   ahead = flap + steps
   u8(if ahead < @flaps.size { ahead } else { ahead - @flaps.size })
@@ -59,6 +60,8 @@ pub fn Alphabet.distance(self, from: u8, target: u8) -> u8 {
 // character is unique, or if the alphabet just repeats itself from each duplicate.
 pub fn Alphabet.is_landmark(self, flap: u8) -> Bool {
   require flap < @flaps.size
+  claim result
+    == every other, character in @flaps { character != @flaps[flap] or @runs_alike(other, flap) }
 
   for other, character in @flaps {
     if character != @flaps[flap] { continue }
@@ -76,6 +79,11 @@ pub spec fn Alphabet.is_nearest(self, from: Int, steps: Int, character: Char) ->
     ahead = if flap >= from { flap - from } else { flap + @flaps.size - from }
     if ahead <= steps { (shown == character) == (ahead == steps) }
   }
+}
+
+// Wheels that start on these two flaps show the same characters as each other, all the way around.
+pub spec fn Alphabet.runs_alike(self, a: Size, b: Size) -> Bool {
+  every steps in 0..@flaps.size { @flaps[@after(a, steps)] == @flaps[@after(b, steps)] }
 }
 
 pub proof fn nearest_is_unique(alphabet: Alphabet, from: u8, a: u8, b: u8, character: Char) {

@@ -39,6 +39,53 @@ test "sightings close in on the offset, even if every character has a duplicate"
   expect ground.board.offset(0) == offset
 }
 
+type Letter = a | b | c
+type Flaps = List<Letter> where 2 <= it.size <= 8
+
+// Returns an alphabet in the order that it falls from home, which is all that an offset decides.
+fn from_home(alphabet: Str, offset: Size) -> Text { alphabet[offset..] + alphabet[..offset] }
+
+fn check_every_sighting(alphabet: Str) {
+  for offset in 0..alphabet.size {
+    for wanted in alphabet.chars {
+      var ground = Ground.new(1)
+      field = ground.add_field([alphabet], offset: offset)
+      ground.change(field, "{wanted}")
+      past_home = (ground.rig.flap(0) - offset).floor_mod(alphabet.size)
+      truth = from_home(alphabet, offset)
+      rivals = List
+        .filled_by(alphabet.size, other => from_home(alphabet, other))
+        .filter(order => order[past_home] == truth[past_home] and order != truth)
+
+      calibration = ground.board.learn_offset(0, ground.seen())
+      expect (calibration == :certain) == rivals.is_empty()
+      learned = from_home(alphabet, ground.board.offset(0))
+      expect learned == truth or rivals.has(learned)
+    }
+  }
+}
+
+test "a sighting is certain exactly when no different offset fits it" (flaps: Flaps) {
+  check_every_sighting(flaps.map(letter => letter.name).join(""))
+}
+
+test "a sighting is ambiguous even if its duplicates only differ far ahead" {
+  check_every_sighting("abcdefgabcdefh")
+}
+
+test "the largest wheel can have the largest offset" {
+  var ground = Ground.new(1)
+  field = ground.add_field(["a" + ".".repeat(254) + "z"], offset: 255)
+  ground.run()
+  if each(true, false) {
+    ground.board.set_offset(0, 255)
+  } else {
+    expect ground.board.learn_offset(0, 'z') == :certain
+  }
+
+  expect ground.change(field, "a") == ["#"] and ground.rig.text() == "a"
+}
+
 test "a sighting that can't be used changes nothing" {
   var ground = Ground.new(1)
   _ = ground.add_field([digits])
@@ -60,7 +107,8 @@ test "nothing is learned from a jammed wheel" {
 test "a saved offset is checked and restored" {
   var ground = Ground.new(1)
   field = ground.add_field([digits], offset: 9)
-  expect ground.board.set_offset(0, each(-1, 10, 256)) fails BadOffset { flaps: 10, .. }
+  bad = each(-1, 10, 256)
+  expect ground.board.set_offset(0, bad) fails BadOffset { offset: bad, flaps: 10 }
   ground.board.set_offset(0, 9)
   ground.change(field, "3")
   expect ground.rig.text() == "3"
