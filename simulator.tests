@@ -62,3 +62,13 @@ test "a rig stops a driver that breaks its rules" {
   expect pulse_together(1, [0, 1]) fails tasks.StopReport { .. }
   expect pulse_together(2, [0, 0]) fails tasks.StopReport { .. }
 }
+
+test "a rig stops a driver that reads a moving wheel" {
+  sim.allow_panics(1)
+  expect tasks.isolated(() => {
+    with Hardware = two_wheels(1) {
+      Hardware.pulse(0)
+      _ = Hardware.is_home(0)
+    }
+  }) fails tasks.StopReport { .. }
+}

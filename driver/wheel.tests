@@ -3,7 +3,11 @@ fn after_readings(readings: Str) -> Wheel {
   letters = Alphabet.new("abcde")
   var wheel = Wheel.new(0)
   wheel.aim(letters, 3)
-  for reading in readings.chars { wheel.note_reading(letters, reading == 'H', patience: 2) }
+  for reading in readings.chars {
+    expect wheel.mode is not :jammed  // A board never reads a jammed wheel, which could revive it.
+    wheel.note_reading(letters, reading == 'H', patience: 2)
+  }
+
   wheel
 }
 

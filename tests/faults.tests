@@ -122,3 +122,16 @@ test "rehoming gives a wheel all of its patience back" {
   ground.run()
   expect ground.rig.text() == "3" and ground.board.status(0) == :landed
 }
+
+test "slips that patience forgives one at a time never add up to a jam" {
+  var ground = Ground.with_patience(2)
+  score = ground.add_field([digits])
+  late_home = each(0, 9 + 2)
+  for _ in 0..3 {
+    ground.rig.miss(0, 2)
+    ground.change(score, "9")
+    ground.rig.miss(0, late_home)
+    ground.change(score, "0")
+    expect ground.rig.text() == "0" and ground.board.has_landed(score)
+  }
+}

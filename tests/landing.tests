@@ -75,6 +75,16 @@ test "a field sets off early, but only when it won't have to stop again" {
   expect ground.change(clock, "52") == ["#####..", "#####..", "..#####", ".....##"]
 }
 
+test "a field sets off early by the slowest of the fields ahead, which land side by side" {
+  var ground = Ground.new(3)
+  first = ground.add_field([digits])
+  second = ground.add_field([digits])
+  score = ground.add_field([digits; 2])
+  ground.board.show(first, "3")
+  ground.board.show(second, "3")
+  expect ground.change(score, "52") == ["###..", "###..", "#####", "...##"]
+}
+
 test "a field that's looking for home doesn't set off early, since it may soon need every motor" {
   var ground = Ground.new(3)
   score = ground.add_field([digits; 2])

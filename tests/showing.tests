@@ -1,5 +1,5 @@
 import bytes
-import splitflap { Alphabet, Board, Hardware, TooManyAlphabets }
+import splitflap { Alphabet, BadOffset, BadText, Board, Hardware, TooManyAlphabets }
 import ./ground { Ground, digits }
 
 test "wheels with different alphabets show a text, wherever they start" {
@@ -45,6 +45,11 @@ test "bad text is refused whole, and an earlier request stands" {
   expect ground.board.show(field, "7?") fails :no_flap(1, '?')
   ground.run()
   expect ground.rig.text() == "4X"
+}
+
+test "a refusal says what was wrong" {
+  expect "{BadText.wrong_width(2, 3)}" == "the text's width is 3, not 2"
+  expect "{BadOffset { offset: 12, flaps: 10 }}" == "a wheel of 10 flaps can't have an offset of 12"
 }
 
 test "the latest request wins, even if it comes in the middle of a flap" {
