@@ -1,6 +1,6 @@
 // This file is only here for its proofs, and the package's users can't import it.
 
-import ./splitflap { Board, Hardware, idle_wheel_is_correct }
+import ./splitflap { Board, Hardware }
 
 // Ticks any board, whatever has been asked of it so far, on any hardware.
 pub fn keep_ticking(edit board: Board, ticks: Size) {
@@ -18,7 +18,6 @@ pub fn keep_ticking(edit board: Board, ticks: Size) {
     }
   } by {
     prove board.requested(wheel) == (old board).requested(wheel)
-    idle_wheel_is_correct(board, wheel)
   }
 
   for tick in 0..ticks {

@@ -215,6 +215,14 @@ pub fn Board.show(edit self, field: Field, text: Str) fails BadText uses nothing
 
 // Finds a flap for each character on its own wheel.
 fn Board.flaps_for(self, field: Field, characters: [Char]) -> List<u8> fails BadText {
+  spec span = @spans[field.index]
+  claim succeeds == @can_show(span, characters)
+  claim if succeeds {
+    result.size == characters.size and every position, flap in result {
+      @flaps_of(span.first + position).get(flap) == characters[position]
+    }
+  }
+
   Span { first, end } = @spans[field.index]
   if characters.size != end - first { fail :wrong_width(end - first, characters.size) }
 

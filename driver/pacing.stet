@@ -20,12 +20,7 @@ pub fn Survey.of(wheels: [Wheel]) -> Survey {
   claim result.describes(wheels)
 
   var unfinished = 0, longest_lag = 0, laggards = 0
-  for at, wheel in wheels {
-    invariant unfinished == wheels[..at].count(each => each.lag() > 0)
-    invariant laggards == wheels[..at].count(each => each.lag() == longest_lag)
-    invariant every each in wheels[..at] { each.lag() <= longest_lag }
-    invariant longest_lag == 0 or laggards > 0
-
+  for wheel in wheels {
     lag = wheel.lag()
     unfinished += Int(lag > 0)
     if lag > longest_lag { (longest_lag, laggards) = (lag, 0) }

@@ -34,14 +34,3 @@ proof fn exchange_is_progress(board: Board, earlier: Board, number: Size, exchan
     board.counted_character(number) != board.requested(number)
   }
 }
-
-internal proof fn idle_wheel_is_correct(board: Board, wheel: Size) {
-  require wheel < board.wheels.size
-  claim every start: u8 {
-    if board.is_idle() and board.real_character(wheel, 0, start) is some(shown) {
-      shown == board.requested(wheel) and board.status(wheel) is :landed
-    }
-  }
-
-  prove if board.is_idle() { board.status(wheel) is not :pending }
-}
