@@ -9,6 +9,8 @@
   driver doesn't spin wheels to check them unless it's asked to, since a correct one must stay still.
 - **What if more digits change than there are motors?** They can't land in one tick, so the power
   limit wins: their last flaps fall in as few ticks in a row as the limit allows.
+- **What if a wheel that's looking for home finds its character there?** Rules 2 and 5 disagree, since
+  it could only land with the rest by going around again. It stays still, and so lands early.
 
 ## Rules that must always hold
 1. Every healthy wheel ends on the latest character that was asked of it.
@@ -26,13 +28,16 @@
 - Fields get motors in the order of their latest changes. A change, `rehome` or a new offset sends a
   field to the back, even while it's moving. Asking for the same text again doesn't.
 - A field with enough motors doesn't pause between its first flap and its landing, unless a request
-  or a fault intervenes. With too few, its wheels take turns.
+  or a fault intervenes. With too few, its wheels take turns. One that has a wheel looking for home
+  doesn't set off until there are motors for its whole landing.
 - The rest of a field waits for a wheel that's looking for home. A miss that only comes to light on
   the last flap makes that wheel land late.
 - A wheel whose home is overdue gets one more lap to find it. It's jammed after more than `patience`
   (8 by default) pulses beyond that lap, or more than that many early homes with no whole lap between
-  them. Failing to leave home counts as an early home, and a stuck sensor counts as a jam.
-- A jammed wheel still accepts requests, and goes to the latest when it's rehomed.
+  them. The lap includes the pulse that should have reached home. Failing to leave home counts as an
+  early home, and a stuck sensor counts as a jam.
+- A jammed wheel still accepts requests, and goes to the latest when it's rehomed, with all of its
+  patience back.
 - A sighting that fits several offsets is reported as ambiguous, and the nearest one forward is used
   until another sighting contradicts it.
 - An alphabet has at least 2 flaps, and a board at least 1 motor.

@@ -47,21 +47,47 @@ A *field* is a run of wheels that land together, such as a score or a clock. Whe
 character and counts as landed. To check a board, `rehome` its wheels during a break in play.
 
 ## What's proved
-- Motors start only once the hardware says that all have stopped, and then no more than the limit.
-- Text is refused exactly when it has the wrong width or a character that its wheel lacks, and a
-  refusal changes nothing. Accepted text replaces that field's request, and no other.
-- When the board is idle, every wheel is either reported as jammed or, by its count, on its
-  requested character.
-- A wheel that's jammed, or is correct by its count, gets no pulse.
-- A wheel's distance to go is always to the nearest duplicate, and its count restarts at every home.
-- One healthy wheel with the right offset, driven by itself from power-up, really ends on its
-  character wherever it starts. For a whole board with changing requests, that's only tested.
-- A tick ends, and allocates nothing unless your `Hardware` does.
+These hold for any board, after any sequence of calls. A wheel is *healthy* if, since it was added or
+rehomed, each pulse has dropped one flap, it hasn't moved otherwise, and its sensor has told the
+truth (driver/history.stet). What it *really* shows also depends on its offset being right. What it
+shows *by its count* is what the driver believes, which a slip can make wrong.
+
+**Ending on the text**
+- If you keep ticking and ask for nothing new, the board becomes idle, whatever its sensors say, so
+  long as its motors stop. The proved limit on the number of ticks is far too loose to be of use.
+- Each healthy wheel then really shows its latest character, wherever it started and whatever the
+  other wheels did. Every other wheel is reported as jammed, or is correct by its count.
+- A healthy wheel is never reported as jammed.
+- A wheel that slipped, but has been healthy since it was at home, is really correct if it has landed.
+- `status` and `has_landed` say landed exactly when a wheel has found home, has had its last flap
+  checked, and is correct by its count. `jammed_wheels` lists exactly the jammed ones.
+
+**Moving**
+- Only `tick` uses the hardware. It starts motors or reads sensors only once the hardware says that
+  all have stopped, and then starts no more than the limit.
+- A jammed wheel gets no pulse. Nor does one that's on its character by its count, so a wheel that
+  has found home stops at the nearest duplicate.
+- No wheel starts its last flap while another in its field has further to go, or is looking for
+  home. When one does, so do all the others that have a flap to go, up to the motor limit. This goes
+  by the counts, and leaves out a wheel that's looking for home and finds its character there.
+- A tick ends. It doesn't panic or allocate unless your `Hardware` does.
+
+**What each call changes**
+- Text is refused exactly when it has the wrong width or a character that its wheel lacks. Accepted
+  text replaces that field's request, and no other.
+- `add_field`, `rehome`, `set_offset` and `learn_offset` leave every earlier request, and every other
+  wheel, as it was. No call that's refused changes anything.
+- `learn_offset` takes a sighting exactly when the wheel has landed and has that character. The new
+  offset explains the sighting, and is called certain exactly when all that do are equivalent.
 
 ## What's only tested
-Landing together, the order of waiting fields, recovery from missed flaps, noticing jams, learning
-offsets and the memory per wheel. The tests use the simulator, on examples and on generated matches.
-Nothing has been run on real wheels.
+- The order of waiting fields, that a field doesn't pause, and how soon it lands.
+- That a field with too few motors finishes its landing in consecutive ticks.
+- How many wasted pulses make a jam, and so that a wheel with fewer recovers.
+- That ambiguous sightings close in on the true offset.
+- When `add_field` refuses a layout, the details of each refusal, and the memory per wheel.
+
+The tests use the simulator, on examples and on generated matches. Nothing has been run on real wheels.
 
 Wheel numbers are checked at run time, and one that's out of range panics. Using a field with the
 wrong board isn't always caught.

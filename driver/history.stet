@@ -1,5 +1,5 @@
-// How a healthy wheel behaves. This is all that the proofs assume of real wheels, and none of it is
-// built.
+// How a healthy wheel behaves. This is all that the proofs assume of real wheels, besides their
+// offsets, and none of it is built.
 
 import ./alphabet { Alphabet }
 import ./wheel { Wheel }
