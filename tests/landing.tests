@@ -67,6 +67,15 @@ test "the rest of a field waits for a wheel that's looking for home, however lon
   expect ground.change(score, "zz") == ["#".repeat(2 + flaps - 1), ".." + "#".repeat(flaps - 1)]
 }
 
+test "the rest of a field waits for home even if there are too few motors" {
+  alphabet = "a" + ".".repeat(each(10, 255, 256) - 3) + "yz"
+  var ground = Ground.new(2)
+  score = ground.add_field([alphabet; 3])
+  ground.change(score, "yaa")
+  ground.board.rehome(0)
+  expect ground.change(score, "zzz").map(row => row[..2].count("#")) == [2, 0, 0]
+}
+
 test "a field sets off early, but only when it won't have to stop again" {
   var ground = Ground.new(3)
   score = ground.add_field([digits; 2])
