@@ -7,8 +7,8 @@ part driver/terms, proofs/board
 
 import ./driver/alphabet as alphabets
 import ./driver/history { Event, follows, with_event }
-import ./driver/pacing { Survey, land_together }
-import ./driver/wheel { Wheel }
+import ./driver/pacing { Survey, land_together, wait_for_home }
+import ./driver/wheel { Wheel, unknown_lag }
 
 pub type Alphabet = alphabets.Alphabet
 pub type BadFlapCount = alphabets.BadFlapCount
@@ -299,7 +299,7 @@ pub fn Board.tick(edit self) uses Hardware {
     exchange_is_progress(self, old self, number, exchange_with(number))
   }
 
-  // A whole score lands together.
+  // A whole score lands together, and waits for any of its wheels that's looking for home.
   claim every span in @spans {
     if has_pulsed_any(span.first, span.end) { @has_paced(span) }
   }
@@ -476,6 +476,12 @@ fn Board.pulse_wheels(edit self, span: Span, survey: Survey, motors: Size) {
     } else {
       every other in span.first..number {
         if Hardware.pulse(other) called { @wheels[other].lag() > 1 }
+      }
+    }
+
+    invariant if survey.longest_lag == unknown_lag {
+      every other in span.first..number {
+        if Hardware.pulse(other) called { @wheels[other].mode is :seeking }
       }
     }
 

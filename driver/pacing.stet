@@ -91,3 +91,11 @@ pub spec fn land_together(wheels: [Wheel], motor_limit: Int) -> Bool {
         == min(wheels.count(wheel => wheel.is_one_flap_away()), motor_limit)
   }
 }
+
+// While a wheel is looking for home, no wheel that has found it is in motion.
+pub spec fn wait_for_home(wheels: [Wheel]) -> Bool {
+  opaque
+  if any wheel in wheels { wheel.mode is :unread | :seeking } {
+    every wheel in wheels { not (wheel.mode is :counting and wheel.needs_reading) }
+  }
+}

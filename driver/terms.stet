@@ -127,11 +127,13 @@ spec fn has_pulsed_any(first: Size, end: Size) -> Bool {
   any number in first..end { Hardware.pulse(number) called }
 }
 
-// The wheels that have been pulsed are the field's wheels in motion, and they land together.
+// The wheels that have been pulsed are the field's wheels in motion, and none has started too soon.
 spec fn Board.has_paced(self, span: Span) -> Bool {
   (every number in span.first..span.end {
     @wheels[number].needs_reading == (Hardware.pulse(number) called)
-  }) and land_together(@wheels[span.first..span.end], @motor_limit)
+  })
+    and land_together(@wheels[span.first..span.end], @motor_limit)
+    and wait_for_home(@wheels[span.first..span.end])
 }
 
 // What a wheel becomes with the answer that its sensor has given, if it was asked.
