@@ -47,8 +47,9 @@ pub fn Survey.ration(self, motors: Size) -> Ration {
   for_laggards = min(@laggards, motors)
 
   // With too few motors the wheels take turns, and those that are one flap ahead use what the
-  // laggards leave. They mustn't use it for their last flap, which would land them early.
-  takes_turns = @unfinished > motors and @longest_lag > 2
+  // laggards leave. They mustn't use it for their last flap, which would land them early. An
+  // unknown lag isn't a distance, so no wheel is one flap ahead of it.
+  takes_turns = @unfinished > motors and 2 < @longest_lag < unknown_lag
   for_runners_up = if takes_turns { motors - for_laggards } else { 0 }
   Ration { longest_lag: @longest_lag, for_laggards, for_runners_up }
 }
