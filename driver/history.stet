@@ -43,9 +43,9 @@ pub spec fn with_event(histories: [List<Event>], wheel: Int, event: Event) -> [L
   histories.with_item_at(wheel, histories[wheel] + [event])
 }
 
-// A wheel that has been healthy all along is in step, wherever it started. So is one that has been
-// healthy since it was at home, unless it had already used up its patience. Only a wheel that has
-// been at home is counting.
+// A wheel that has been healthy all along is in step, wherever it started. One that has been
+// healthy since it was at home has kept its count, unless it had already used up its patience. Only
+// a wheel that has been at home is counting.
 pub spec fn follows(wheel: Wheel, events: [Event], lap: Int) -> Bool {
   opaque
   from_any_start = every start in 0..lap {
@@ -56,7 +56,7 @@ pub spec fn follows(wheel: Wheel, events: [Event], lap: Int) -> Bool {
 
   from_any_home = every since, event in events {
     if event is :home and healthy_position(events, lap, since, 0) is some(past_home) {
-      wheel.mode is :jammed or wheel.is_in_step(lap, past_home)
+      wheel.mode is :jammed or (wheel.mode is :counting and wheel.is_in_step(lap, past_home))
     }
   }
 
