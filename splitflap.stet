@@ -514,8 +514,14 @@ pub fn Board.status(self, wheel: Size) -> Status {
     }
   }
 
+  // A fault that the sensor has shown is never passed over: the wheel has to come home again.
+  claim if result is :landed {
+    any since, event in @histories[wheel] {
+      event is :home and @real_character(wheel, since, 0) is not none
+    }
+  }
+
   // Whatever went wrong before, a landed wheel is correct if it's been healthy since it was home.
-  claim if result is :landed { @histories[wheel].has(:home) }
   claim every since, event in @histories[wheel] {
     if result is :landed and event is :home and @real_character(wheel, since, 0) is some(shown) {
       shown == @requested(wheel)

@@ -45,7 +45,7 @@ pub spec fn with_event(histories: [List<Event>], wheel: Int, event: Event) -> [L
 
 // A wheel that has been healthy all along is in step, wherever it started. One that has been
 // healthy since it was at home has kept its count, unless it had already used up its patience. Only
-// a wheel that has been at home is counting.
+// a wheel that has been at home, and whose sensor has agreed with its pulses since, is counting.
 pub spec fn follows(wheel: Wheel, events: [Event], lap: Int) -> Bool {
   opaque
   from_any_start = every start in 0..lap {
@@ -60,7 +60,11 @@ pub spec fn follows(wheel: Wheel, events: [Event], lap: Int) -> Bool {
     }
   }
 
-  from_any_start and from_any_home and (wheel.mode is not :counting or events.has(:home))
+  sensor_agrees = any since, event in events {
+    event is :home and healthy_position(events, lap, since, 0) is not none
+  }
+
+  from_any_start and from_any_home and (wheel.mode is not :counting or sensor_agrees)
 }
 
 pub proof fn reading_is_followed(
