@@ -551,9 +551,12 @@ pub fn Board.wheels_of(self, field: Field) -> List<Size> {
   List<Size>.filled_by(end - first, position => first + position)
 }
 
-// Returns the wheels that have been switched off. Each stays off until `rehome`.
+// Returns the wheels that have been switched off, in order. Each stays off until `rehome`.
 pub fn Board.jammed_wheels(self) -> List<Size> {
   claim every number, wheel in @wheels { result.has(number) == (wheel.mode is :jammed) }
+  claim every place, number in result {
+    number < @wheels.size and every earlier in 0..place { result[earlier] < number }
+  }
 
   var jammed = List<Size>()
   for number, wheel in @wheels {
