@@ -10,7 +10,12 @@
 - **What if more digits change than there are motors?** They can't land in one tick, so the power
   limit wins: their last flaps fall in as few ticks in a row as the limit allows.
 - **What if a wheel that's looking for home finds its character there?** Rules 2 and 5 disagree, since
-  it could only land with the rest by going around again. It stays still, and so lands early.
+  it could only land with the rest by going around again. It stays still, and so lands early, by up
+  to a lap. The rest could instead wait one flap short, on wrong characters, and land a tick after it.
+- **Should `rehome` turn a wheel whose sensor already says home?** It doesn't, if that's where its
+  character is, since it's probably correct. So a sensor that's stuck on passes that check, and the
+  wheel counts as landed whatever it shows, until it's asked for another character. Turning it a
+  whole lap would catch that.
 
 ## Rules that must always hold
 1. Every healthy wheel ends on the latest character that was asked of it.

@@ -57,6 +57,20 @@ test "a wheel with a stuck sensor is reported, and doesn't spin forever" {
   expect ground.board.jammed_wheels() == [0] and ground.rig.text().ends_with("4")
 }
 
+test "a sensor that's stuck on passes for home, until the wheel is asked to leave home" {
+  var ground = Ground.new(1)
+  score = ground.add_field([digits])
+  ground.change(score, "5")
+  ground.rig.set_sensor(0, :stuck_on)
+  ground.change(score, "0")
+  ground.board.rehome(0)
+  expect ground.run() == [""]
+  expect ground.rig.text() == "6" and ground.board.status(0) == :landed
+
+  ground.change(score, "1")
+  expect ground.board.jammed_wheels() == [0]
+}
+
 test "a wheel hasn't landed until its last flap has been checked" {
   var ground = Ground.new(1)
   score = ground.add_field([digits])

@@ -76,6 +76,14 @@ test "the rest of a field waits for home even if there are too few motors" {
   expect ground.change(score, "zzz").map(row => row[..2].count("#")) == [2, 0, 0]
 }
 
+test "a wheel that finds its character at home stays there, and so lands before its field" {
+  var ground = Ground.new(2)
+  score = ground.add_field([digits; 2])
+  ground.change(score, "70")
+  ground.board.rehome(0)
+  expect ground.change(score, "09") == ["###.........", "...#########"]
+}
+
 test "a field sets off early, but only when it won't have to stop again" {
   var ground = Ground.new(3)
   score = ground.add_field([digits; 2])
