@@ -44,7 +44,8 @@ A *field* is a run of wheels that land together, such as a score or a clock. Whe
 | `offset(wheel)`, `set_offset(wheel, n)` | Let you save an offset, and restore it after a restart. |
 
 **A slip or a jam can only be sensed at home.** Until home is next due, that wheel shows the wrong
-character and counts as landed. To check a board, `rehome` its wheels during a break in play.
+character and counts as landed. To check a board, `rehome` its wheels during a break in play. That
+doesn't catch a sensor that's stuck on while its wheel is asked for the character at home.
 
 ## What's proved
 These hold for any board, after any sequence of calls. A wheel is *healthy* if, since it was added or
@@ -58,6 +59,8 @@ shows *by its count* is what the driver believes, which a slip can make wrong.
 - Each healthy wheel then really shows its latest character, wherever it started and whatever the
   other wheels did. Every other wheel is reported as jammed, or is correct by its count.
 - A healthy wheel is never reported as jammed.
+- Once a wheel's sensor has disagreed with its count, it doesn't land until it has sensed home. So
+  one whose home is overdue, and never comes, is reported as jammed by the time the board is idle.
 - A wheel that slipped, but has been healthy since it was at home, is really correct if it has landed.
 - `status` and `has_landed` say landed exactly when a wheel has found home, has had its last flap
   checked, and is correct by its count. `jammed_wheels` lists exactly the jammed ones.
@@ -65,8 +68,9 @@ shows *by its count* is what the driver believes, which a slip can make wrong.
 **Moving**
 - Only `tick` uses the hardware. It starts motors or reads sensors only once the hardware says that
   all have stopped, and then starts no more than the limit.
-- A jammed wheel gets no pulse. Nor does one that's on its character by its count, so a wheel that
-  has found home stops at the nearest duplicate.
+- A jammed wheel gets no pulse. Nor does one that's on its character by its count. A healthy wheel
+  keeps its count once it has found home, and so stops at the nearest duplicate.
+- While a wheel is looking for home, those in its field that have found it get no pulse.
 - No wheel starts its last flap while another in its field has further to go, or is looking for
   home. When one does, so do all the others that have a flap to go, up to the motor limit. This goes
   by the counts, and leaves out a wheel that's looking for home and finds its character there.
@@ -94,8 +98,9 @@ wrong board isn't always caught.
 
 ## Size and speed
 A wheel takes 8 bytes, which is why it has at most 256 flaps, and a board at most 256 different
-alphabets. A tick looks only at the fields that are moving or next in line. These times are from
-bench/main.stet, and include the simulator.
+alphabets. A tick looks only at the fields that are moving or next in line, but a field that joins or
+leaves the line takes time in proportion to its length. If 16,384 fields all finish in one tick, that
+tick takes about 20 ms. The times below are averages from bench/main.stet, and include the simulator.
 
 | Fields x wheels | Flaps | Motors | A request | A tick |
 |-|-:|-:|-:|-:|

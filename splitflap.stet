@@ -250,7 +250,8 @@ fn enqueue(edit queue: List<Field>, field: Field) {
   queue.push(field)
 }
 
-// Whether every wheel has landed or jammed.
+// Whether `tick` has nothing left to do, in which case every wheel has landed or jammed. A change
+// that needs no flaps, such as one to a jammed wheel, still takes a tick.
 pub fn Board.is_idle(self) -> Bool {
   claim if result {
     every number, wheel in @wheels { wheel.mode is :jammed or @is_counted_correct(number) }
@@ -601,7 +602,8 @@ pub BadSighting is Shown {
 pub type Calibration = certain | ambiguous
 
 // Learns a landed wheel's offset from the character that it really shows, and sends it on to the
-// one that was asked for. If that's ambiguous, show another character and report again.
+// one that was asked for. If that's ambiguous, show another character and report again. If
+// every character has a duplicate, it may never be certain.
 //
 // A flap that was missed since home would be learned as part of the offset, so `rehome` a wheel
 // that used to be right before you resort to this.
