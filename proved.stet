@@ -16,8 +16,6 @@ pub fn keep_ticking(edit board: Board, ticks: Size) {
         shown == (old board).requested(wheel) and board.status(wheel) is :landed
       }
     }
-  } by {
-    prove board.requested(wheel) == (old board).requested(wheel)
   }
 
   for tick in 0..ticks {
