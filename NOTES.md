@@ -16,6 +16,9 @@
   character is, since it's probably correct. So a sensor that's stuck on passes that check, and the
   wheel counts as landed whatever it shows, until it's asked for another character. Turning it a
   whole lap would catch that.
+- **Will one program drive several boards?** Taken as rare. Another board's field stands for this
+  board's field of the same number, or panics if there's none. To catch that, each board would need
+  an id from its caller.
 
 ## Rules that must always hold
 1. Every healthy wheel ends on the latest character that was asked of it.
