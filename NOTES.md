@@ -1,51 +1,75 @@
 # Notes
 
 ## Open questions
-- **What is an offset?** It could be where a wheel stands at power-up, or which flap shows when its
-  sensor says home. The driver learns both. It finds the first by itself. No home sensor can tell
-  the second, so that is learned from what a person or a camera says the wheel shows.
-- **Is a wheel that has just missed a flap healthy?** Taken as no. With one sensor, a miss or a jam
-  away from home can't be noticed until home is next due, and the wheel is wrong until then. The
-  driver doesn't spin wheels to check them unless it's asked to, since a correct one must stay still.
-- **What if more digits change than there are motors?** They can't land in one tick, so the power
-  limit wins: their last flaps fall in as few ticks in a row as the limit allows.
-- **What if a wheel that's looking for home finds its character there?** Rules 2 and 5 disagree, since
-  it could only land with the rest by going around again. It stays still, and so lands early, by up
-  to a lap. The rest could instead wait one flap short, on wrong characters, and land a tick after it.
-- **Should `rehome` turn a wheel whose sensor already says home?** It doesn't, if that's where its
-  character is, since it's probably correct. So a sensor that's stuck on passes that check, and the
-  wheel counts as landed whatever it shows, until it's asked for another character. Turning it a
-  whole lap would catch that.
-- **Will one program drive several boards?** Taken as rare. Another board's field stands for this
-  board's field of the same number, or panics if there's none. To catch that, each board would need
-  an id from its caller.
+- **Which is "the first waiting field" of a priority?** Taken as the one with the oldest change that
+  has yet to land, even while it's moving. Its equals queue behind it as on a board of one priority,
+  so while it waits one flap short, the spare motors pass them by and go to lower priorities.
+- **Who gets the motors that a landing leaves in its last tick?** They're spare, even for a higher
+  field, which goes on with them however few. If the next field in line has the landing's own
+  priority, it waits as it would behind any equal.
+- **Do reports wait on a board of one priority?** Taken as no, so a field that's sent to the back in
+  mid-flap has that flap checked at the next tick. Its wheels move as they did before priorities,
+  unless one is knocked, or its sensor changes, between that tick and the field's turn.
 
 ## Rules that must always hold
-1. Every healthy wheel ends on the latest character that was asked of it.
+1. Once requests stop, every healthy wheel of every priority ends on its latest character.
 2. A wheel that's known to be correct stays still, and any other stops at the nearest duplicate.
-3. No more motors move at once than the limit allows.
+3. No more motors move at once than the limit allows, whatever the priorities.
 4. Text with a character that its wheel lacks is refused, and nothing moves because of it.
-5. A whole score lands together.
+5. A whole score lands together, whatever the priorities.
 6. A wheel that has missed flaps is right again once it has passed home.
 7. A jammed wheel is reported and switched off, and the rest of the board carries on.
+8. A field is never delayed by a lower one, except while that one finishes a landing that it has
+   begun. Otherwise its wheels move on the very ticks that they would if every lower field were at
+   rest.
 
 ## Other rules
+**Text and offsets**
 - Text has exactly one Unicode character for each wheel. It's never padded, cut or changed in case.
+- An alphabet has at least 2 flaps, and a board at least 1 motor.
+- A field is only for its own board. Another board's stands for this board's field of the same
+  number, or panics if there's none.
 - A new wheel finds home and goes to its alphabet's first character, unless it's asked for another.
   Until it has found home it isn't known to be correct, so it may move even if it is.
-- Fields get motors in the order of their latest changes. A change, `rehome` or a new offset sends a
-  field to the back, even while it's moving. Asking for the same text again doesn't.
-- A field with enough motors doesn't pause between its first flap and its landing, unless a request
-  or a fault intervenes. With too few, its wheels take turns. One that has a wheel looking for home
-  doesn't set off until there are motors for its whole landing.
-- The rest of a field waits for a wheel that's looking for home. A miss that only comes to light on
-  the last flap makes that wheel land late.
-- A wheel whose home is overdue gets one more lap to find it. It's jammed after more than `patience`
+- An offset is the flap that shows at home, and is learned from what a person or a camera sees.
+- A sighting that fits several offsets is reported as ambiguous, and the nearest one forward is used
+  until another sighting contradicts it.
+
+**Priorities**
+- A field's priority is 0 to 9, and at first 0. Any other is refused. It can be set at any time,
+  counts from the next tick, leaves the text alone, and isn't a change.
+- Higher fields get motors first, even from a lower one that's moving. That one finishes the flaps
+  that have started, pauses, takes requests as usual, and later goes on with no extra flaps. A pause
+  never counts towards a jam. A higher field that never rests can keep a lower one from landing.
+- Fields of equal priority get motors in the order of their latest changes. New text, `rehome` or a
+  new offset sends a field behind its equals, even while it's moving. The same text again doesn't.
+- Every motor that higher fields don't run in a tick is spare for lower ones. The first waiting field
+  of a priority goes on with those, however few. It waits one flap short until a tick has a motor for
+  each of its wheels that has yet to land, or all of the board's motors.
+- A field with enough motors doesn't pause between its first flap and its landing, unless a request,
+  a fault, a new priority or a higher field intervenes. With too few, its wheels take turns. One that
+  has a wheel looking for home moves only while there are motors for its whole landing.
+
+**Landing**
+- The motor limit beats landing together. If more wheels change than there are motors, their last
+  flaps fall in as few ticks in a row as the limit allows.
+- Once such a field has dropped the first of those flaps, it goes ahead of every priority until it
+  has dropped them all. It loses that right if it's changed, or if a fault comes to light in it,
+  which is any home that's early or overdue. It earns the right anew if it begins another landing.
+- The rest of a field waits for a wheel that's looking for home. If that wheel finds its character at
+  home, it stays still, and so lands early, by up to a lap. A miss that only comes to light on the
+  last flap makes that wheel land late.
+- A landing or a jam is reported at the first tick after the flap that settles it has stopped,
+  whoever gets the motors. A new or rehomed wheel that needs no flap may wait for its field's turn.
+
+**Faults**
+- A wheel that has slipped isn't healthy. A miss or a jam away from home isn't noticed until home is
+  next due, and the driver doesn't spin wheels to check them unless it's asked to.
+- A wheel whose home is overdue gets one more lap to find it. It's jammed after exactly `patience`
   (8 by default) pulses beyond that lap, or more than that many early homes with no whole lap between
   them. The lap includes the pulse that should have reached home. Failing to leave home counts as an
   early home, and a stuck sensor counts as a jam.
 - A jammed wheel still accepts requests, and goes to the latest when it's rehomed, with all of its
   patience back.
-- A sighting that fits several offsets is reported as ambiguous, and the nearest one forward is used
-  until another sighting contradicts it.
-- An alphabet has at least 2 flaps, and a board at least 1 motor.
+- Rehoming doesn't force a lap. So a sensor that's stuck on passes it if the wheel's character is at
+  home, and the wheel counts as landed whatever it shows, until it's asked for another.
