@@ -8,6 +8,7 @@ part driver/terms, proofs/board
 import ./driver/alphabet as alphabets
 import ./driver/history { Event, follows, with_event }
 import ./driver/pacing { Survey, land_together, wait_for_home }
+import ./driver/queue { Queue }
 import ./driver/wheel { Wheel, unknown_lag }
 
 pub type Alphabet = alphabets.Alphabet
@@ -45,8 +46,7 @@ pub type Board {
   alphabets: List<Alphabet> = [],
   wheels: List<Wheel> = [],
   spans: List<Span> = [],
-  // The fields that may have work to do, with the oldest request first.
-  queue: List<Field> = [],
+  queue: Queue = Queue.new(),
   // Each wheel's pulses and readings since it was added or rehomed, which only proofs keep. Inside
   // a Wheel, this would still take a ninth byte.
   histories: ProofOnly<List<List<Event>>> = proof_only([]),
@@ -69,14 +69,11 @@ pub type Board {
     every earlier in 0..later { @spans[earlier].end <= @spans[later].first }
   }
 
-  // A field is in line at most once, so no tick comes back to a wheel that it has started.
-  claim every place, field in @queue {
-    field.index < @spans.size and every earlier in 0..place { @queue[earlier] != field }
-  }
+  claim every field in @queue.fields { field < @spans.size }
 
   // No wheel is forgotten before it has landed or jammed.
   claim every index, span in @spans {
-    @queue.has(Field { index })
+    @queue.fields.has(index)
       or every number in span.first..span.end { @wheels[number].is_finished() }
   }
   claim every pub method {
@@ -127,7 +124,7 @@ pub fn Board.add_field(edit self, layout: [Alphabet]) -> Field fails TooManyAlph
     @spans[result.index].first == known
       and @spans[result.index].end == known + layout.size
       and @wheels.size == known + layout.size
-      and @queue == old @queue + [result]
+      and @queue.fields == old @queue.fields + [result.index]
   }
 
   claim if succeeds {
@@ -155,7 +152,7 @@ pub fn Board.add_field(edit self, layout: [Alphabet]) -> Field fails TooManyAlph
 
   field = Field { index: @spans.size }
   @spans.push(Span { first, end: @wheels.size })
-  @queue.push(field)
+  @queue.note_change(field.index)
   field
 }
 
@@ -210,7 +207,7 @@ pub fn Board.show(edit self, field: Field, text: Str) fails BadText uses nothing
     }
   }
 
-  if is_changed { enqueue(edit @queue, field) }
+  if is_changed { @queue.note_change(field.index) }
 }
 
 // Finds a flap for each character on its own wheel.
@@ -239,17 +236,6 @@ fn Board.alphabet_of(self, wheel: Size) -> read Alphabet {
   @alphabets[@wheels[wheel].alphabet_index]
 }
 
-// A field that's already waiting or moving goes to the back too. Otherwise one that changed faster
-// than it could land would keep the motors forever.
-fn enqueue(edit queue: List<Field>, field: Field) {
-  claim every other: Field {
-    queue.has(other) == (other == field or (old queue).has(other))
-  }
-
-  if queue.find(field) is some(place) { _ = queue.remove(place) }
-  queue.push(field)
-}
-
 // Whether `tick` has nothing left to do, in which case every wheel has landed or jammed. A change
 // that needs no flaps, such as one to a jammed wheel, still takes a tick.
 pub fn Board.is_idle(self) -> Bool {
@@ -258,7 +244,7 @@ pub fn Board.is_idle(self) -> Bool {
   }
 
   proof idle_fields_are_finished(self, @spans.size)
-  @queue.is_empty()
+  @queue.fields.is_empty()
 }
 
 // Reads the sensors of the wheels that moved, and starts the next flaps. Call it as often as you
@@ -314,9 +300,9 @@ pub fn Board.tick(edit self) uses Hardware {
       exchange_is_progress(self, old self, number, exchange_with(number))
     }
 
-    prove @queue.size <= old @queue.size
+    prove @queue.fields.size <= old @queue.fields.size
     prove not Hardware.is_moving returned false
-      or @queue.size < old @queue.size
+      or @queue.fields.size < old @queue.fields.size
       or has_pulsed_any(0, @wheels.size)
     prove not has_pulsed_any(0, @wheels.size)
       or any number in 0..@wheels.size { @work_of(number) < (old self).work_of(number) }
@@ -329,9 +315,9 @@ pub fn Board.tick(edit self) uses Hardware {
   if @is_idle() or Hardware.is_moving() { return }
 
   var free_motors: Size = @motor_limit, place = 0, ticks_held: Size = 0
-  while place < @queue.size and free_motors > 0 {
+  while place < @queue.fields.size and free_motors > 0 {
     invariant Hardware.pulse.calls.size + free_motors <= @motor_limit
-    invariant @queue.size <= old @queue.size
+    invariant @queue.fields.size <= old @queue.fields.size
     invariant (place == 0 and free_motors == @motor_limit) or has_pulsed_any(0, @wheels.size)
     invariant @has_same_setup(old self)
       and @patience == old @patience
@@ -344,9 +330,11 @@ pub fn Board.tick(edit self) uses Hardware {
       if has_pulsed_any(each.first, each.end) { @has_paced(each) }
     }
 
-    invariant every later in place..@queue.size { is_untouched(@spans[@queue[later].index]) }
+    invariant every later in place..@queue.fields.size {
+      is_untouched(@spans[@queue.fields[later]])
+    }
 
-    span = @spans[@queue[place].index]
+    span = @spans[@queue.fields[place]]
     prove every each in @spans {
       each == span or each.end <= span.first or span.end <= each.first
     }
@@ -356,7 +344,7 @@ pub fn Board.tick(edit self) uses Hardware {
     prove @has_same_setup(old self)
     prove every number in 0..@wheels.size { @has_noted(old self, number, exchange_with(number)) }
     if survey.unfinished == 0 {
-      _ = @queue.remove(place)
+      @queue.remove(place)
       continue
     }
 
@@ -574,7 +562,7 @@ pub fn Board.rehome(edit self, wheel: Size) {
   claim @changes_only(old self, wheel) and @offset(wheel) == (old self).offset(wheel)
   claim @is_fresh(wheel)
 
-  enqueue(edit @queue, @field_of(wheel))
+  @queue.note_change(@field_of(wheel).index)
   @wheels[wheel].forget_position()
   @histories = proof_only(@histories.with_item_at(wheel, []))
 }
@@ -663,7 +651,7 @@ pub fn Board.set_offset(edit self, wheel: Size, offset: Int) fails BadOffset {
 
 fn Board.change_offset(edit self, number: Size, offset: u8) {
   if @wheels[number].offset == offset { return }
-  enqueue(edit @queue, @field_of(number))
+  @queue.note_change(@field_of(number).index)
   edit wheel = @wheels[number]
   wheel.set_offset(@alphabets[wheel.alphabet_index], offset)
 }

@@ -93,7 +93,7 @@ internal spec fn Board.work_left(self) -> Int {
 
   claim result >= Int(not @is_idle())
 
-  @queue.size + range_list(0, @wheels.size).sum(number => @work_of(number))
+  @queue.fields.size + range_list(0, @wheels.size).sum(number => @work_of(number))
 }
 
 // The terms below are about the calls that a function has made to the hardware so far.

@@ -4,7 +4,7 @@ part of splitflap
 
 proof fn idle_fields_are_finished(board: Board, fields: Size) {
   require fields <= board.spans.size
-  claim if board.queue.is_empty() and fields > 0 {
+  claim if board.queue.fields.is_empty() and fields > 0 {
     every number in 0..board.spans[fields - 1].end { board.wheels[number].is_finished() }
   }
 
@@ -15,7 +15,8 @@ proof fn work_adds_up(board: Board, earlier: Board) {
   require board.wheels.size == earlier.wheels.size
   require every number in 0..board.wheels.size { board.work_of(number) <= earlier.work_of(number) }
 
-  spec saved = (earlier.work_left() - earlier.queue.size) - (board.work_left() - board.queue.size)
+  spec saved = (earlier.work_left() - earlier.queue.fields.size)
+    - (board.work_left() - board.queue.fields.size)
   claim saved >= 0
   claim if any number in 0..board.wheels.size { board.work_of(number) < earlier.work_of(number) } {
     saved > 0
