@@ -8,7 +8,7 @@ part driver/terms, proofs/board
 import ./driver/alphabet as alphabets
 import ./driver/history { Event, follows, with_event }
 import ./driver/pacing { Survey, land_together, wait_for_home }
-import ./driver/queue { Queue }
+import ./driver/queue { Priority, Queue, max_priority }
 import ./driver/wheel { Wheel, unknown_lag }
 
 pub type Alphabet = alphabets.Alphabet
@@ -152,7 +152,7 @@ pub fn Board.add_field(edit self, layout: [Alphabet]) -> Field fails TooManyAlph
 
   field = Field { index: @spans.size }
   @spans.push(Span { first, end: @wheels.size })
-  @queue.note_change(field.index)
+  @queue.add_field()
   field
 }
 
@@ -236,6 +236,21 @@ fn Board.alphabet_of(self, wheel: Size) -> read Alphabet {
   @alphabets[@wheels[wheel].alphabet_index]
 }
 
+pub fn Board.priority(self, field: Field) -> Int { @queue.priority(field.index) }
+
+pub data BadPriority { priority: Int }
+
+pub BadPriority is Shown {
+  fn text(self) -> Text { "a priority is 0 to {max_priority}, not {@priority}" }
+}
+
+// From the next tick, the field gets motors before any of a lower priority. This isn't a change, so
+// its place among its equals is still that of its latest change.
+pub fn Board.set_priority(edit self, field: Field, priority: Int) fails BadPriority {
+  accepted = Priority.of(priority) else fail BadPriority { priority }
+  @queue.set_priority(field.index, accepted)
+}
+
 // Whether `tick` has nothing left to do, in which case every wheel has landed or jammed. A change
 // that needs no flaps, such as one to a jammed wheel, still takes a tick.
 pub fn Board.is_idle(self) -> Bool {
@@ -314,11 +329,12 @@ pub fn Board.tick(edit self) uses Hardware {
 
   if @is_idle() or Hardware.is_moving() { return }
 
-  var free_motors: Size = @motor_limit, place = 0, ticks_held: Size = 0
-  while place < @queue.fields.size and free_motors > 0 {
-    invariant Hardware.pulse.calls.size + free_motors <= @motor_limit
+  // A spare motor isn't running, and a free one isn't held by a field of the same priority either.
+  var spare_motors: Size = @motor_limit, free_motors: Size = 0, ticks_held: Size = 0, place = 0
+  while place < @queue.fields.size and spare_motors > 0 {
+    invariant Hardware.pulse.calls.size + spare_motors <= @motor_limit
     invariant @queue.fields.size <= old @queue.fields.size
-    invariant (place == 0 and free_motors == @motor_limit) or has_pulsed_any(0, @wheels.size)
+    invariant (place == 0 and spare_motors == @motor_limit) or has_pulsed_any(0, @wheels.size)
     invariant @has_same_setup(old self)
       and @patience == old @patience
       and identical(@spans, old @spans)
@@ -340,7 +356,13 @@ pub fn Board.tick(edit self) uses Hardware {
     }
 
     prove is_untouched(span)
-    survey = @advance(span, free_motors, ticks_held)
+    (offered, held) = if @queue.is_behind_an_equal(place) {
+      (free_motors, ticks_held)
+    } else {
+      (spare_motors, 0)
+    }
+
+    (survey, pulses) = @advance(span, offered, held)
     prove @has_same_setup(old self)
     prove every number in 0..@wheels.size { @has_noted(old self, number, exchange_with(number)) }
     if survey.unfinished == 0 {
@@ -348,19 +370,20 @@ pub fn Board.tick(edit self) uses Hardware {
       continue
     }
 
-    // A field holds all the motors that its landing will need, from its first flap. If it has to
-    // wait for them, so do the fields behind it, or small changes could keep a large one out.
+    // Against its equals, a field holds all the motors that its landing will need, from its first
+    // flap. If it has to wait for them, so do the equals behind it, or small changes could keep a
+    // large one out.
     motors = survey.motors_to_land(@motor_limit)
-    if motors > free_motors { return }
-    free_motors -= motors
-    ticks_held = max(ticks_held, survey.longest_lag)
-    place += 1
+    spare_motors -= pulses
+    free_motors = offered - min(motors, offered)
+    ticks_held = max(held, survey.longest_lag)
+    place = if free_motors > 0 { place + 1 } else { @queue.skip_equals(place) }
   }
 }
 
 // Gives one field its part of a tick. The fields ahead of it have left it `free_motors`, and will
-// hold the rest for `ticks_held`.
-fn Board.advance(edit self, span: Span, free_motors: Size, ticks_held: Size) -> Survey {
+// hold the rest for `ticks_held`. Returns how it stood, and how many motors it started.
+fn Board.advance(edit self, span: Span, free_motors: Size, ticks_held: Size) -> (Survey, Size) {
   proved require span.end <= @wheels.size and 0 < free_motors <= @motor_limit
   claim before Hardware.is_home(number) {
     span.first <= number < span.end
@@ -372,7 +395,7 @@ fn Board.advance(edit self, span: Span, free_motors: Size, ticks_held: Size) -> 
     span.first <= number < span.end and not Hardware.pulse(number) called
   }
 
-  claim Hardware.pulse.calls.size <= min(result.unfinished, free_motors)
+  claim Hardware.pulse.calls.size <= min(result.0.unfinished, free_motors)
   claim @has_same_setup(old self) and @has_same_other_fields(old self, span)
   claim every number: Size {
     span.first <= number < span.end
@@ -381,27 +404,29 @@ fn Board.advance(edit self, span: Span, free_motors: Size, ticks_held: Size) -> 
 
   claim every number in 0..@wheels.size { @has_noted(old self, number, exchange_with(number)) }
   claim if has_pulsed_any(span.first, span.end) { @has_paced(span) }
-  claim if result.unfinished == 0 {
+  claim if result.0.unfinished == 0 {
     every number in span.first..span.end { @wheels[number].is_finished() }
   }
 
-  claim if 0 < min(result.unfinished, @motor_limit) <= free_motors {
+  claim if 0 < min(result.0.unfinished, @motor_limit) <= free_motors {
     has_pulsed_any(span.first, span.end)
   }
 
   @read_sensors(span)
   survey = Survey.of(@wheels[span.first..span.end])
-  if survey.unfinished == 0 { return survey }
+  if survey.unfinished == 0 { return (survey, 0) }
 
   motors = survey.motors_to_land(@motor_limit)
-  if motors <= free_motors {
+  pulses = if motors <= free_motors {
     @pulse_wheels(span, survey, motors)
   } else if survey.motors_within(@wheels[span.first..span.end], ticks_held) <= free_motors {
     // It can still set off, since its later wheels aren't due until the fields ahead have landed.
     @pulse_wheels(span, survey, survey.laggards)
+  } else {
+    0
   }
 
-  survey
+  (survey, pulses)
 }
 
 fn Board.read_sensors(edit self, span: Span) {
@@ -427,7 +452,8 @@ fn Board.read_sensors(edit self, span: Span) {
   }
 }
 
-fn Board.pulse_wheels(edit self, span: Span, survey: Survey, motors: Size) {
+// Returns how many motors it started.
+fn Board.pulse_wheels(edit self, span: Span, survey: Survey, motors: Size) -> Size {
   proved require span.end <= @wheels.size and survey.describes(@wheels[span.first..span.end])
   proved require motors > 0 and survey.longest_lag > 0
   proved require every number in span.first..span.end { not @wheels[number].needs_reading }
@@ -453,7 +479,7 @@ fn Board.pulse_wheels(edit self, span: Span, survey: Survey, motors: Size) {
     not (old self).is_counted_correct(number) and (old @wheels)[number].mode is not :jammed
   }
 
-  var ration = survey.ration(motors)
+  var ration = survey.ration(motors), pulses = 0
   for number in span.first..span.end {
     invariant Hardware.pulse.calls.size + ration.motors_left() <= motors
     invariant @has_noted_pulses(old self, span.first, number)
@@ -484,8 +510,11 @@ fn Board.pulse_wheels(edit self, span: Span, survey: Survey, motors: Size) {
       proof history.pulse_is_followed(wheel, @histories[number], @alphabets[wheel.alphabet_index])
       wheel.note_pulse()
       @histories = proof_only(with_event(@histories, number, :pulse))
+      pulses += 1
     }
   }
+
+  pulses
 }
 
 // A wheel is `pending` from a request until it lands, whether it's turning or waiting its turn.

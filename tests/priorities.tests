@@ -1,0 +1,111 @@
+import splitflap { BadPriority, Field }
+import ./ground { Ground, digits }
+
+// A board that starts idle on zeros, and has a row for each wheel, with a # for each tick that it
+// has moved since.
+data Chart { ground: Ground, rows: List<Text> = [] }
+
+fn Chart.new(motors: Size) -> Chart { Chart { ground: Ground.new(motors) } }
+
+fn Chart.add_field(edit self, wheels: Size, priority: Int = 0) -> Field {
+  field = @ground.add_field(List<Str>.filled(wheels, digits))
+  @ground.board.set_priority(field, priority)
+  @ground.run()
+  field
+}
+
+fn Chart.step(edit self, ticks: Size = 1) {
+  for _ in 0..ticks {
+    pulsed = @ground.rig.step(edit @ground.board)
+    for wheel in 0..@ground.rig.text().size {
+      @rows.grow_to(wheel + 1, "")
+      @rows[wheel].add(if pulsed.has(wheel) { "#" } else { "." })
+    }
+  }
+}
+
+fn Chart.show(edit self, field: Field, text: Str, ticks: Size = 0) {
+  @ground.board.show(field, text)
+  @step(ticks)
+}
+
+fn Chart.finish(edit self) -> List<Text> {
+  rest = @ground.run()
+  @rows.grow_to(rest.size, "")
+  List.filled_by(rest.size, wheel => @rows[wheel] + rest[wheel])
+}
+
+test "a priority starts at 0, moves nothing, and lasts until it's set again" {
+  var ground = Ground.new(1)
+  field = ground.add_field([digits])
+  expect ground.board.priority(field) == 0
+  ground.change(field, "4")
+  ground.board.set_priority(field, 9)
+  expect ground.board.priority(field) == 9 and ground.board.is_idle()
+  expect ground.run() == [""] and ground.rig.text() == "4"
+
+  ground.change(field, "5")
+  expect ground.board.show(field, "x") fails :no_flap(0, 'x')
+  ground.board.rehome(0)
+  ground.run()
+  expect ground.board.priority(field) == 9
+
+  priority = each(10, -1, 256, Int.min_value())
+  expect ground.board.set_priority(field, priority) fails BadPriority { .. }
+  expect ground.board.priority(field) == 9
+  expect "{BadPriority { priority: 10 }}" == "a priority is 0 to 9, not 10"
+}
+
+test "a higher field takes the motors from one that's moving" {
+  var chart = Chart.new(2)
+  message = chart.add_field(2)
+  score = chart.add_field(2, priority: 1)
+  chart.show(message, "55", ticks: 2)
+  chart.show(score, "33", ticks: 3)
+  expect chart.ground.rig.text() == "2233"
+  expect chart.finish() == ["##...###", "##...###", "..###...", "..###..."]
+}
+
+test "an equal field doesn't" {
+  priority = each(0, 9)
+  var chart = Chart.new(2)
+  message = chart.add_field(2, priority)
+  score = chart.add_field(2, priority)
+  chart.show(message, "55", ticks: 2)
+  chart.show(score, "33")
+  expect chart.finish() == ["#####...", "#####...", ".....###", ".....###"]
+}
+
+test "a motor is spare until the tick that a higher field runs it" {
+  var chart = Chart.new(3)
+  score = chart.add_field(2, priority: 2)
+  clock = chart.add_field(1, priority: 1)
+  message = chart.add_field(1)
+  chart.show(message, "3")
+  chart.show(clock, "4")
+  chart.show(score, "13")
+  expect chart.finish() == ["..#.", "###.", "####", "##.#"]
+}
+
+test "setting a priority isn't a change" {
+  var chart = Chart.new(1)
+  fields = [chart.add_field(1), chart.add_field(1), chart.add_field(1)]
+  for field in fields { chart.show(field, "3") }
+  chart.step()
+  chart.ground.board.set_priority(fields[1], 1)
+  chart.step(2)
+  chart.ground.board.set_priority(fields[1], 0)
+  expect chart.finish() == ["#..##....", ".##..#...", "......###"]
+}
+
+test "a paused field takes requests, and a long pause isn't a jam" {
+  var chart = Chart.new(1)
+  message = chart.add_field(1)
+  clock = chart.add_field(1, priority: 1)
+  chart.show(message, "9", ticks: 2)
+  for tick in 1..=300 { chart.show(clock, "{tick % 10}", ticks: 1) }
+  chart.show(clock, "2", ticks: 1)
+  chart.show(message, "5")
+  expect chart.finish()[0] == "##" + ".".repeat(302) + "###"
+  expect chart.ground.rig.text() == "52" and chart.ground.board.has_landed(message)
+}
