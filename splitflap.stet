@@ -381,8 +381,7 @@ pub fn Board.tick(edit self) uses Hardware {
   }
 }
 
-// Gives one field its part of a tick. The fields ahead of it have left it `free_motors`, and will
-// hold the rest for `ticks_held`. Returns how it stood, and how many motors it started.
+// Gives one field its part of a tick. Returns how it stood, and how many motors it started.
 fn Board.advance(edit self, span: Span, free_motors: Size, ticks_held: Size) -> (Survey, Size) {
   proved require span.end <= @wheels.size and 0 < free_motors <= @motor_limit
   claim before Hardware.is_home(number) {
@@ -416,17 +415,8 @@ fn Board.advance(edit self, span: Span, free_motors: Size, ticks_held: Size) -> 
   survey = Survey.of(@wheels[span.first..span.end])
   if survey.unfinished == 0 { return (survey, 0) }
 
-  motors = survey.motors_to_land(@motor_limit)
-  pulses = if motors <= free_motors {
-    @pulse_wheels(span, survey, motors)
-  } else if survey.motors_within(@wheels[span.first..span.end], ticks_held) <= free_motors {
-    // It can still set off, since its later wheels aren't due until the fields ahead have landed.
-    @pulse_wheels(span, survey, survey.laggards)
-  } else {
-    0
-  }
-
-  (survey, pulses)
+  motors = survey.motors_now(@wheels[span.first..span.end], @motor_limit, free_motors, ticks_held)
+  (survey, if motors > 0 { @pulse_wheels(span, survey, motors) } else { 0 })
 }
 
 fn Board.read_sensors(edit self, span: Span) {

@@ -32,8 +32,32 @@ pub fn Survey.of(wheels: [Wheel]) -> Survey {
 
 pub fn Survey.motors_to_land(self, motor_limit: Size) -> Size { min(@unfinished, motor_limit) }
 
+// Returns how many motors a field may start in this tick. The fields ahead of it have left it
+// `free_motors`. Those of its own priority will hold theirs for `ticks_held`, which is 0 if there
+// are none.
+pub fn Survey.motors_now(
+  self,
+  wheels: [Wheel],
+  motor_limit: Size,
+  free_motors: Size,
+  ticks_held: Size,
+) -> Size {
+  motors = @motors_to_land(motor_limit)
+  if motors <= free_motors {
+    motors
+  } else if ticks_held == 0 {
+    // It makes do with what higher fields leave, but not to land or to look for home.
+    if 1 < @longest_lag < unknown_lag { free_motors } else { 0 }
+  } else if @motors_within(wheels, ticks_held) <= free_motors {
+    // It can still set off, since its later wheels aren't due until the fields ahead have landed.
+    @laggards
+  } else {
+    0
+  }
+}
+
 // Counts the wheels that may have started within some ticks, if the laggards start now.
-pub fn Survey.motors_within(self, wheels: [Wheel], ticks: Size) -> Int {
+fn Survey.motors_within(self, wheels: [Wheel], ticks: Size) -> Int {
   // A wheel that's looking for home may find it at any tick, and then all the others may be due.
   if @longest_lag == unknown_lag { return @unfinished }
 

@@ -109,3 +109,46 @@ test "a paused field takes requests, and a long pause isn't a jam" {
   expect chart.finish()[0] == "##" + ".".repeat(302) + "###"
   expect chart.ground.rig.text() == "52" and chart.ground.board.has_landed(message)
 }
+
+test "a lower field takes turns on the spare motors, and waits one flap short" {
+  var chart = Chart.new(4)
+  message = chart.add_field(4)
+  score = chart.add_field(1, priority: 1)
+  chart.show(message, "3333")
+  chart.show(score, "9", ticks: 3)
+  expect chart.ground.rig.text() == "22223"
+  expect chart.finish() == ["##.......#", "##.......#", "#.#......#", ".##......#", "#########."]
+}
+
+test "a field that's wider than the limit waits for all the motors before it lands" {
+  var chart = Chart.new(2)
+  message = chart.add_field(3)
+  score = chart.add_field(1, priority: 1)
+  chart.show(message, "222")
+  chart.show(score, "5")
+  expect chart.finish() == ["#....#.", ".#...#.", "..#...#", "#####.."]
+}
+
+test "while a field waits one flap short, its equals wait too, and a lower one goes on" {
+  var chart = Chart.new(2)
+  score = chart.add_field(1, priority: 2)
+  clock = chart.add_field(2, priority: 1)
+  period = chart.add_field(1, priority: 1)
+  message = chart.add_field(1)
+  chart.show(score, "4")
+  chart.show(clock, "22")
+  chart.show(period, "1")
+  chart.show(message, "2")
+  expect chart.finish() == ["####..", "#...#.", ".#..#.", ".....#", "..##.."]
+}
+
+test "a lower field looks for home only with motors for its whole landing" {
+  var chart = Chart.new(2)
+  message = chart.add_field(2)
+  score = chart.add_field(1, priority: 1)
+  chart.ground.change(message, "80")
+  chart.ground.board.rehome(0)
+  chart.show(message, "11")
+  chart.show(score, "3")
+  expect chart.finish() == ["...###", ".....#", "###..."]
+}
