@@ -47,6 +47,10 @@ pub type Board {
   wheels: List<Wheel> = [],
   spans: List<Span> = [],
   queue: Queue = Queue.new(),
+  // The first `moving_count` of these are the fields whose latest flaps haven't been checked.
+  // There's a slot for each field, so that a tick needn't allocate.
+  moving: List<Size> = [],
+  moving_count: Size = 0,
   // Each wheel's pulses and readings since it was added or rehomed, which only proofs keep. Inside
   // a Wheel, this would still take a ninth byte.
   histories: ProofOnly<List<List<Event>>> = proof_only([]),
@@ -152,6 +156,7 @@ pub fn Board.add_field(edit self, layout: [Alphabet]) -> Field fails TooManyAlph
 
   field = Field { index: @spans.size }
   @spans.push(Span { first, end: @wheels.size })
+  @moving.push(field.index)
   @queue.add_field()
   field
 }
@@ -329,6 +334,17 @@ pub fn Board.tick(edit self) uses Hardware {
 
   if @is_idle() or Hardware.is_moving() { return }
 
+  @check_flaps()
+  @start_flaps()
+}
+
+// This comes first, so that a report doesn't have to wait for its field to get motors again.
+fn Board.check_flaps(edit self) {
+  for slot in 0..@moving_count { @read_sensors(@spans[@moving[slot]]) }
+  @moving_count = 0
+}
+
+fn Board.start_flaps(edit self) {
   // A spare motor isn't running, and a free one isn't held by a field of the same priority either.
   var spare_motors: Size = @motor_limit, free_motors: Size = 0, ticks_held: Size = 0, place = 0
   while place < @queue.fields.size and spare_motors > 0 {
@@ -350,7 +366,8 @@ pub fn Board.tick(edit self) uses Hardware {
       is_untouched(@spans[@queue.fields[later]])
     }
 
-    span = @spans[@queue.fields[place]]
+    field = @queue.fields[place]
+    span = @spans[field]
     prove every each in @spans {
       each == span or each.end <= span.first or span.end <= each.first
     }
@@ -368,6 +385,11 @@ pub fn Board.tick(edit self) uses Hardware {
     if survey.unfinished == 0 {
       @queue.remove(place)
       continue
+    }
+
+    if pulses > 0 {
+      @moving[@moving_count] = field
+      @moving_count += 1
     }
 
     // Against its equals, a field holds all the motors that its landing will need, from its first
@@ -411,8 +433,13 @@ fn Board.advance(edit self, span: Span, free_motors: Size, ticks_held: Size) -> 
     has_pulsed_any(span.first, span.end)
   }
 
-  @read_sensors(span)
-  survey = Survey.of(@wheels[span.first..span.end])
+  // A new or rehomed wheel gets its first reading when its field's turn comes.
+  var survey = Survey.of(@wheels[span.first..span.end])
+  if survey.longest_lag == unknown_lag {
+    @read_sensors(span)
+    survey = Survey.of(@wheels[span.first..span.end])
+  }
+
   if survey.unfinished == 0 { return (survey, 0) }
 
   motors = survey.motors_now(@wheels[span.first..span.end], @motor_limit, free_motors, ticks_held)

@@ -152,3 +152,39 @@ test "a lower field looks for home only with motors for its whole landing" {
   chart.show(score, "3")
   expect chart.finish() == ["...###", ".....#", "###..."]
 }
+
+test "a landing is reported though a higher field takes every motor" {
+  var chart = Chart.new(1)
+  message = chart.add_field(1)
+  score = chart.add_field(1, priority: 1)
+  chart.show(message, "1", ticks: 1)
+  expect not chart.ground.board.has_landed(message)
+  chart.show(score, "9", ticks: 1)
+  expect chart.ground.board.has_landed(message) and chart.ground.board.status(0) == :landed
+  expect chart.finish() == ["#.........", ".#########"]
+}
+
+test "so is a jam, which takes as many pulses as it would alone" {
+  var chart = Chart.new(1)
+  message = chart.add_field(1)
+  score = chart.add_field(1, priority: 1)
+  chart.ground.change(message, "9")
+  chart.ground.rig.jam(0)
+  chart.show(message, "0", ticks: 5)
+  chart.show(score, "3", ticks: 16)
+  expect chart.ground.board.jammed_wheels() == []
+  chart.show(score, "6", ticks: 1)
+  expect chart.ground.board.jammed_wheels() == [0]
+  expect chart.finish() == ["#####...#############...", ".....###.............###"]
+}
+
+test "so is the landing of a field that was sent behind an equal in mid-flap" {
+  var chart = Chart.new(1)
+  score = chart.add_field(1)
+  clock = chart.add_field(1)
+  chart.show(score, "5", ticks: 1)
+  chart.show(clock, "3")
+  chart.show(score, "1", ticks: 1)
+  expect chart.ground.board.has_landed(score)
+  expect chart.finish() == ["#...", ".###"]
+}
