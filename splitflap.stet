@@ -340,7 +340,12 @@ pub fn Board.tick(edit self) uses Hardware {
 
 // This comes first, so that a report doesn't have to wait for its field to get motors again.
 fn Board.check_flaps(edit self) {
-  for slot in 0..@moving_count { @read_sensors(@spans[@moving[slot]]) }
+  for slot in 0..@moving_count {
+    field = @moving[slot]
+    has_fault = @read_sensors(@spans[field])
+    if has_fault { @queue.note_fault(field) }
+  }
+
   @moving_count = 0
 }
 
@@ -390,6 +395,7 @@ fn Board.start_flaps(edit self) {
     if pulses > 0 {
       @moving[@moving_count] = field
       @moving_count += 1
+      if survey.longest_lag == 1 and pulses < survey.unfinished { @queue.begin_landing() }
     }
 
     // Against its equals, a field holds all the motors that its landing will need, from its first
@@ -436,7 +442,7 @@ fn Board.advance(edit self, span: Span, free_motors: Size, ticks_held: Size) -> 
   // A new or rehomed wheel gets its first reading when its field's turn comes.
   var survey = Survey.of(@wheels[span.first..span.end])
   if survey.longest_lag == unknown_lag {
-    @read_sensors(span)
+    _ = @read_sensors(span)
     survey = Survey.of(@wheels[span.first..span.end])
   }
 
@@ -446,7 +452,8 @@ fn Board.advance(edit self, span: Span, free_motors: Size, ticks_held: Size) -> 
   (survey, if motors > 0 { @pulse_wheels(span, survey, motors) } else { 0 })
 }
 
-fn Board.read_sensors(edit self, span: Span) {
+// Returns whether a fault came to light.
+fn Board.read_sensors(edit self, span: Span) -> Bool {
   proved require span.end <= @wheels.size
   claim every number in span.first..span.end { not @wheels[number].needs_reading }
   claim @has_same_setup(old self) and @has_noted_readings(old self, span.first, span.end)
@@ -455,6 +462,7 @@ fn Board.read_sensors(edit self, span: Span) {
     span.first <= number < span.end and not Hardware.is_home(number) called
   }
 
+  var has_fault = false
   for number in span.first..span.end {
     invariant @has_noted_readings(old self, span.first, number)
 
@@ -462,11 +470,14 @@ fn Board.read_sensors(edit self, span: Span) {
     if wheel.needs_reading {
       alphabet = @alphabets[wheel.alphabet_index]
       is_home = Hardware.is_home(number)
+      if wheel.is_contradicted_by(alphabet, is_home) { has_fault = true }
       proof history.reading_is_followed(wheel, @histories[number], alphabet, is_home, @patience)
       wheel.note_reading(alphabet, is_home, @patience)
       @histories = proof_only(with_event(@histories, number, history.answer(is_home)))
     }
   }
+
+  has_fault
 }
 
 // Returns how many motors it started.

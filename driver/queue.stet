@@ -14,6 +14,9 @@ fn Rank.is_ahead_of(self, other: Rank) -> Bool {
 pub type Queue {
   // The fields that may have work to do, in the order of their ranks.
   pub readonly fields: List<Size> = [],
+  // The first of them has begun a landing that takes several ticks. Whatever its rank, it stays
+  // first until it leaves the line, is changed or shows a fault.
+  is_landing: Bool = false,
   // Every field has one, whether or not it's in line.
   ranks: List<Rank> = [],
   changes: Int = 0,
@@ -46,21 +49,48 @@ pub fn Queue.note_change(edit self, field: Size) {
 pub fn Queue.priority(self, field: Size) -> Priority { @ranks[field].priority }
 
 pub fn Queue.set_priority(edit self, field: Size, priority: Priority) {
-  place = @fields.find(field)
-  if place is some(found) { @remove(found) }
-  @ranks[field].priority = priority
-  if place is not none { @insert(field) }
+  if not @is_mid_landing(field) and @fields.find(field) is some(place) {
+    @remove(place)
+    @ranks[field].priority = priority
+    @insert(field)
+  } else {
+    @ranks[field].priority = priority
+  }
+}
+
+// Only the first in line can have all of the motors, so it's the one that's landing.
+pub fn Queue.begin_landing(edit self) {
+  require not @fields.is_empty()
+
+  @is_landing = true
+}
+
+fn Queue.is_mid_landing(self, field: Size) -> Bool { @is_landing and @fields[0] == field }
+
+// If the field was landing, it goes back to the place that its rank gives it.
+pub fn Queue.note_fault(edit self, field: Size) {
+  if not @is_mid_landing(field) { return }
+  end = @place_for(field)
+  @fields[..end].rotate_left(1)
+  @is_landing = false
 }
 
 fn Queue.insert(edit self, field: Size) {
-  rank = @ranks[field]
-  @fields.insert(@fields.partition_point(other => @ranks[other].is_ahead_of(rank)), field)
+  place = @place_for(field)
+  @fields.insert(place, field)
+}
+
+// Returns the place behind any landing, and behind all the fields that outrank this one.
+fn Queue.place_for(self, field: Size) -> Size {
+  start = Int(@is_landing)
+  start + @fields[start..].partition_point(other => @ranks[other].is_ahead_of(@ranks[field]))
 }
 
 pub fn Queue.remove(edit self, place: Size) {
   require place < @fields.size
 
   @fields.remove(place)
+  if place == 0 { @is_landing = false }
 }
 
 pub fn Queue.is_behind_an_equal(self, place: Size) -> Bool {

@@ -84,6 +84,11 @@ pub fn Wheel.forget_position(edit self) {
 // A pulse isn't counted until the sensor has had its say.
 pub fn Wheel.note_pulse(edit self) { @needs_reading = true }
 
+// Whether the reading after a pulse shows a home that's early or overdue.
+pub fn Wheel.is_contradicted_by(self, alphabet: Alphabet, is_home: Bool) -> Bool {
+  @mode is :counting and is_home != (@count == alphabet.flaps.size - 1)
+}
+
 // Takes the first reading, or the one after a pulse. A wheel survives `patience` strikes.
 pub fn Wheel.note_reading(edit self, alphabet: Alphabet, is_home: Bool, patience: u8) {
   require @is_in_range(alphabet)

@@ -188,3 +188,80 @@ test "so is the landing of a field that was sent behind an equal in mid-flap" {
   expect chart.ground.board.has_landed(score)
   expect chart.finish() == ["#...", ".###"]
 }
+
+// Returns a message of six wheels that has dropped two of its last flaps, and a higher score.
+fn mid_landing() -> (Chart, Field, Field) {
+  var chart = Chart.new(2)
+  message = chart.add_field(6)
+  score = chart.add_field(1, priority: 1)
+  chart.show(message, "111111", ticks: 1)
+  (chart, message, score)
+}
+
+type NoChange = nothing | same_text | refused_text | same_offset | new_priority | new_field
+
+test "a landing that has begun goes ahead of every priority" {
+  var (chart, message, score) = mid_landing()
+  chart.show(score, "1")
+  edit board = chart.ground.board
+  board.set_priority(score, each(1, 9))
+  match each(NoChange.all) {
+    :nothing => {}
+    :same_text => board.show(message, "111111")
+    :refused_text => expect board.show(message, "22222x") fails :no_flap(5, 'x')
+    :same_offset => board.set_offset(0, 0)
+    :new_priority => for priority in [9, 0] { board.set_priority(message, priority) }
+    :new_field => _ = board.add_field([])
+  }
+
+  expect chart.finish() == ["#...", "#...", ".#..", ".#..", "..#.", "..#.", "...#"]
+}
+
+type Change = new_text | one_wheel_fewer | rehome | new_offset
+
+test "a change takes that right away, even if it adds no flaps" {
+  var (chart, message, score) = mid_landing()
+  chart.show(score, "1")
+  edit board = chart.ground.board
+  match each(Change.all) {
+    :new_text => board.show(message, "222222")
+    :one_wheel_fewer => board.show(message, "111110")
+    :rehome => board.rehome(5)
+    :new_offset => board.set_offset(5, 1)
+  }
+
+  expect chart.finish()[6].starts_with(".#.")
+}
+
+test "so does a wheel that fails to leave home, until the landing begins again" {
+  var chart = Chart.new(2)
+  message = chart.add_field(5)
+  score = chart.add_field(1, priority: 1)
+  chart.ground.rig.miss(0, 1)
+  chart.show(message, "11111", ticks: 1)
+  chart.show(score, "1", ticks: 2)
+  chart.show(score, "2")
+  expect chart.finish() == ["#.#..", "#....", "..#..", "...#.", "...#.", ".#..#"]
+}
+
+test "so does an overdue home, or a jam" {
+  var chart = Chart { ground: Ground.with_patience(0) }
+  message = chart.add_field(3)
+  score = chart.add_field(1, priority: 1)
+  (from, to) = each(("999", "000"), ("000", "111"))
+  chart.ground.change(message, from)
+  chart.ground.rig.miss(0, 1)
+  chart.show(message, to, ticks: 1)
+  chart.show(score, "1")
+  expect chart.finish()[3].starts_with(".#.")
+  expect chart.ground.board.jammed_wheels().size == Int(to == "111")
+}
+
+test "a higher field goes on with the motors that a landing's last tick leaves" {
+  var chart = Chart.new(2)
+  message = chart.add_field(3)
+  score = chart.add_field(2, priority: 1)
+  chart.show(message, "111", ticks: 1)
+  chart.show(score, "22")
+  expect chart.finish() == ["#...", "#...", ".#..", ".#.#", "..##"]
+}
