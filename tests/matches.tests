@@ -14,12 +14,18 @@ type Letter = a | b | c
 type FieldNumber = Int where 0 <= it < 3
 type WheelNumber = Int where 0 <= it < 6
 type Motors = Int where 1 <= it <= 7
+type Priority = Int where 0 <= it <= 2
 type Few = Int where 1 <= it <= 5
 
 data Setup { motors: Motors, starts: [u8; 6], offsets: [u8; 6] }
 
 // After `start_flap`, the next event comes while motors are running.
-type Event = show(FieldNumber, [Letter; 3]) | ticks(Few) | start_flap
+type Event =
+  | show(FieldNumber, [Letter; 3])
+  | prioritize(FieldNumber, Priority)
+  | ticks(Few)
+  | start_flap
+
 type Mishap = miss(Few) | nudge | jam | stuck_on | stuck_off | rehome
 
 data Match { ground: Ground, fields: List<Field>, wanted: List<u8> }
@@ -47,6 +53,7 @@ fn Match.play(edit self, event: Event) {
       @ground.board.show(@fields[field], text)
       @wanted[edges[field]..edges[field + 1]].copy_from(text)
     }
+    :prioritize(field, priority) => @ground.board.set_priority(@fields[field], priority)
     :ticks(ticks) => @ground.step(ticks)
     :start_flap => with Hardware = edit @ground.rig { @ground.board.tick() }
   }
@@ -72,7 +79,7 @@ test "once it has found home, a correct wheel is never pulsed" (setup: Setup, ev
   var game = Match.new(setup)
   game.finish()
   for event in events {
-    if event is :show(_, _) { game.play(event) }
+    if event is :show(_, _) | :prioritize(_, _) { game.play(event) }
     for _ in 0..if event is :ticks(ticks) { ticks } else { 1 } {
       game.ground.rig.settle()
       game.play(:start_flap)
@@ -141,12 +148,14 @@ test "a score lands together, if its misses come to light before the last flap" 
   }
 }
 
-test "once it's left alone, a field with enough motors doesn't pause" (
+test "once it's left alone among equals, a field with enough motors doesn't pause" (
   setup: Setup,
   events: List<Event>,
+  priority: Priority,
 ) {
   var game = Match.new(setup)
   for event in events { game.play(event) }
+  for field in 0..3 { game.play(:prioritize(field, priority)) }
   game.ground.rig.settle()
   rows = game.ground.run()
   for field in 0..3 {
