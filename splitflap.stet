@@ -470,9 +470,8 @@ fn Board.read_sensors(edit self, span: Span) -> Bool {
     if wheel.needs_reading {
       alphabet = @alphabets[wheel.alphabet_index]
       is_home = Hardware.is_home(number)
-      if wheel.is_contradicted_by(alphabet, is_home) { has_fault = true }
       proof history.reading_is_followed(wheel, @histories[number], alphabet, is_home, @patience)
-      wheel.note_reading(alphabet, is_home, @patience)
+      if wheel.note_reading(alphabet, is_home, @patience) { has_fault = true }
       @histories = proof_only(with_event(@histories, number, history.answer(is_home)))
     }
   }
@@ -507,7 +506,8 @@ fn Board.pulse_wheels(edit self, span: Span, survey: Survey, motors: Size) -> Si
     not (old self).is_counted_correct(number) and (old @wheels)[number].mode is not :jammed
   }
 
-  var ration = survey.ration(motors), pulses = 0
+  var ration = survey.ration(motors)
+  rationed = ration.motors_left()
   for number in span.first..span.end {
     invariant Hardware.pulse.calls.size + ration.motors_left() <= motors
     invariant @has_noted_pulses(old self, span.first, number)
@@ -538,11 +538,10 @@ fn Board.pulse_wheels(edit self, span: Span, survey: Survey, motors: Size) -> Si
       proof history.pulse_is_followed(wheel, @histories[number], @alphabets[wheel.alphabet_index])
       wheel.note_pulse()
       @histories = proof_only(with_event(@histories, number, :pulse))
-      pulses += 1
     }
   }
 
-  pulses
+  rationed - ration.motors_left()
 }
 
 // A wheel is `pending` from a request until it lands, whether it's turning or waiting its turn.

@@ -91,7 +91,7 @@ pub fn Ration.grant(edit self, lag: Size) -> Bool {
   }
 }
 
-pub spec fn Ration.motors_left(self) -> Int { @for_laggards + @for_runners_up }
+pub fn Ration.motors_left(self) -> Int { @for_laggards + @for_runners_up }
 
 pub spec fn Ration.is_left_of(self, whole: Ration) -> Bool {
   @longest_lag == whole.longest_lag

@@ -84,13 +84,14 @@ pub fn Wheel.forget_position(edit self) {
 // A pulse isn't counted until the sensor has had its say.
 pub fn Wheel.note_pulse(edit self) { @needs_reading = true }
 
-// Whether the reading after a pulse shows a home that's early or overdue.
-pub fn Wheel.is_contradicted_by(self, alphabet: Alphabet, is_home: Bool) -> Bool {
-  @mode is :counting and is_home != (@count == alphabet.flaps.size - 1)
-}
-
 // Takes the first reading, or the one after a pulse. A wheel survives `patience` strikes.
-pub fn Wheel.note_reading(edit self, alphabet: Alphabet, is_home: Bool, patience: u8) {
+// Returns whether the reading has contradicted the count, with a home that's early or overdue.
+pub fn Wheel.note_reading(
+  edit self,
+  alphabet: Alphabet,
+  is_home: Bool,
+  patience: u8,
+) -> ignorable Bool {
   require @is_in_range(alphabet)
   claim if (old self).fits(alphabet) { @fits(alphabet) }
   claim @has_same_setup(old self) and not @needs_reading
@@ -133,6 +134,7 @@ pub fn Wheel.note_reading(edit self, alphabet: Alphabet, is_home: Bool, patience
     is_early = @mode is :counting and not is_home_due
     @count_from_home(alphabet)
     if is_early { @strike(patience) } else { @strikes = 0 }
+    return is_early
   } else if not is_home_due {
     @count += 1
 
@@ -141,9 +143,12 @@ pub fn Wheel.note_reading(edit self, alphabet: Alphabet, is_home: Bool, patience
   } else if @mode is :counting {
     // Home is probably just ahead, but it may have slipped by unseen, so allow a whole lap.
     @seek_home(alphabet)
+    return true
   } else {
     @strike(patience)
   }
+
+  false
 }
 
 fn Wheel.count_from_home(edit self, alphabet: Alphabet) {
