@@ -60,18 +60,39 @@ fn main() {
 
   board.show(score, "2020")
   watch("Four digits change, so they take turns and land in two ticks.", edit board, edit rig)
+
+  overtake_a_message(score_layout)
 }
 
-// A real board's main loop is this one, with its own Hardware and no `settle`.
+// The next pitch has a board with a message in place of the period.
+fn overtake_a_message(score_layout: [Alphabet]) {
+  message_layout = List.filled(4, Alphabet.new(" AEST"))
+  var board = Board.new(motor_limit), rig = Rig.new(motor_limit)
+  score = board.add_field(score_layout)
+  message = board.add_field(message_layout)
+  board.set_priority(score, 1)
+  for alphabet in score_layout + message_layout { rig.add_wheel(alphabet) }
+
+  board.show(message, "TEAS")
+  Console.print("\nOn the next pitch, a message sets off.")
+  watch_tick(edit board, edit rig)
+
+  board.show(score, " 3 0")
+  watch("A drop goal overtakes it. The message waits one flap short.", edit board, edit rig)
+}
+
 fn watch(caption: Str, edit board: Board, edit rig: Rig) {
   Console.print("\n{caption}")
-  loop {
-    with Hardware = edit rig { board.tick() }
-    if board.is_idle() { return }
-    motors = rig.moving.size
-    rig.settle()
-    Console.print("{picture(rig)}  {"*".repeat(motors)}")
-  }
+  while not board.is_idle() { watch_tick(edit board, edit rig) }
+}
+
+// A real board's main loop does this, with its own Hardware and no `settle`.
+fn watch_tick(edit board: Board, edit rig: Rig) {
+  with Hardware = edit rig { board.tick() }
+  if board.is_idle() { return }
+  motors = rig.moving.size
+  rig.settle()
+  Console.print("{picture(rig)}  {"*".repeat(motors)}")
 }
 
 fn picture(rig: Rig) -> Text {
