@@ -7,7 +7,7 @@ part driver/terms, proofs/board
 
 import ./driver/alphabet as alphabets
 import ./driver/history { Event, follows, with_event }
-import ./driver/pacing { Survey, land_together, wait_for_home }
+import ./driver/pacing { Supply, Survey, land_together, wait_for_home }
 import ./driver/queue { Priority, Queue, max_priority }
 import ./driver/wheel { Wheel, unknown_lag }
 
@@ -73,7 +73,12 @@ pub type Board {
     every earlier in 0..later { @spans[earlier].end <= @spans[later].first }
   }
 
-  claim every field in @queue.fields { field < @spans.size }
+  claim @queue.ranks.size == @spans.size
+  claim @moving_count <= @moving.size and @moving.size == @spans.size
+  claim every field in @moving { field < @spans.size }
+
+  // No flap is forgotten before it has been checked.
+  claim every index, span in @spans { @moving[..@moving_count].has(index) or @is_checked(span) }
 
   // No wheel is forgotten before it has landed or jammed.
   claim every index, span in @spans {
@@ -86,6 +91,13 @@ pub type Board {
 
   // A field never loses its wheels.
   claim every pub method { (old @spans).is_prefix_of(@spans) }
+
+  // A field's priority is 0 until it's set, and no other call changes it.
+  claim every pub method except [set_priority] {
+    every index, rank in @queue.ranks {
+      rank.priority == ((old @queue.ranks).get(index)?.priority else 0)
+    }
+  }
 
 // A wheel names its alphabet in one byte.
 const max_alphabets = 256
@@ -252,6 +264,16 @@ pub BadPriority is Shown {
 // From the next tick, the field gets motors before any of a lower priority. This isn't a change, so
 // its place among its equals is still that of its latest change.
 pub fn Board.set_priority(edit self, field: Field, priority: Int) fails BadPriority {
+  claim succeeds == (0 <= priority <= 9)
+  claim if fails { identical(self, old self) }
+  claim if succeeds { @priority(field) == priority }
+  claim every number in 0..@wheels.size { @has_same_wheel(old self, number) }
+  claim @is_idle() == (old self).is_idle()
+  claim every index, rank in @queue.ranks {
+    was = (old @queue.ranks)[index]
+    rank.changed_at == was.changed_at and (index == field.index or rank.priority == was.priority)
+  }
+
   accepted = Priority.of(priority) else fail BadPriority { priority }
   @queue.set_priority(field.index, accepted)
 }
@@ -329,6 +351,16 @@ pub fn Board.tick(edit self) uses Hardware {
     work_adds_up(self, old self)
   }
 
+  // Reports don't wait: every flap that has stopped is checked, whoever gets the motors.
+  claim Hardware.is_moving returned true or every span in old @spans {
+    every number in span.first..span.end {
+      not (old @wheels)[number].has_unchecked_flap() or Hardware.is_home(number) called
+    }
+  }
+
+  // Nothing behind the first field in line can keep it still.
+  claim Hardware.is_moving returned true or @is_idle() or @has_moved(@queue.fields[0])
+
   claim @has_same_setup(old self)
   claim terminates
 
@@ -340,7 +372,18 @@ pub fn Board.tick(edit self) uses Hardware {
 
 // This comes first, so that a report doesn't have to wait for its field to get motors again.
 fn Board.check_flaps(edit self) {
+  claim @moving_count == 0 and @queue.fields.size == old @queue.fields.size
+  claim before Hardware.is_home(number) {
+    number < old @wheels.size and not Hardware.is_home(number) called
+  }
+
+  claim @has_same_setup(old self) and @has_only_read(old self)
+
   for slot in 0..@moving_count {
+    invariant @queue.fields.size == old @queue.fields.size
+    invariant @has_same_setup(old self) and @has_only_read(old self)
+    invariant every earlier in 0..slot { @is_checked(@spans[@moving[earlier]]) }
+
     field = @moving[slot]
     has_fault = @read_sensors(@spans[field])
     if has_fault { @queue.note_fault(field) }
@@ -350,12 +393,37 @@ fn Board.check_flaps(edit self) {
 }
 
 fn Board.start_flaps(edit self) {
-  // A spare motor isn't running, and a free one isn't held by a field of the same priority either.
-  var spare_motors: Size = @motor_limit, free_motors: Size = 0, ticks_held: Size = 0, place = 0
-  while place < @queue.fields.size and spare_motors > 0 {
-    invariant Hardware.pulse.calls.size + spare_motors <= @motor_limit
+  proved require @moving_count == 0
+  claim Hardware.pulse.calls.size <= old @motor_limit
+  claim before Hardware.is_home(number) {
+    number < old @wheels.size
+      and (old @wheels)[number].needs_reading
+      and not Hardware.is_home(number) called
+      and not Hardware.pulse(number) called
+  }
+
+  claim before Hardware.pulse(number) {
+    number < old @wheels.size and not Hardware.pulse(number) called
+  }
+
+  claim @has_same_setup(old self)
+  claim every number in 0..@wheels.size { @has_noted(old self, number, exchange_with(number)) }
+  claim every span in @spans {
+    if has_pulsed_any(span.first, span.end) { @has_paced(span) }
+  }
+
+  claim @queue.fields.size <= old @queue.fields.size
+  claim @queue.fields.is_empty() or @has_moved(@queue.fields[0])
+  claim terminates
+
+  var supply = Supply.new(@motor_limit), place: Size = 0
+  while place < @queue.fields.size and supply.spare > 0 {
+    decreases @queue.fields.size - place
+    invariant Hardware.pulse.calls.size + supply.spare <= @motor_limit
     invariant @queue.fields.size <= old @queue.fields.size
-    invariant (place == 0 and spare_motors == @motor_limit) or has_pulsed_any(0, @wheels.size)
+    invariant supply.free <= supply.spare <= @motor_limit
+    invariant @moving_count <= place <= @queue.fields.size
+    invariant if place == 0 { supply.spare == @motor_limit } else { @has_moved(@queue.fields[0]) }
     invariant @has_same_setup(old self)
       and @patience == old @patience
       and identical(@spans, old @spans)
@@ -371,58 +439,74 @@ fn Board.start_flaps(edit self) {
       is_untouched(@spans[@queue.fields[later]])
     }
 
-    field = @queue.fields[place]
-    span = @spans[field]
+    invariant every later in place..@queue.fields.size { @is_checked(@spans[@queue.fields[later]]) }
+
+    spec span = @spans[@queue.fields[place]]
     prove every each in @spans {
       each == span or each.end <= span.first or span.end <= each.first
     }
 
     prove is_untouched(span)
-    (offered, held) = if @queue.is_behind_an_equal(place) {
-      (free_motors, ticks_held)
-    } else {
-      (spare_motors, 0)
+    spec earlier = self
+    prove every number in span.first..span.end {
+      identical(@wheels[number], (old @wheels)[number])
+        and @histories[number] == (old @histories)[number]
     }
 
-    (survey, pulses) = @advance(span, offered, held)
+    place = @advance(place, edit supply)
     prove @has_same_setup(old self)
+    prove every number in 0..@wheels.size {
+      span.first <= number < span.end
+        or (identical(@wheels[number], earlier.wheels[number])
+          and @histories[number] == earlier.histories[number])
+    }
+
+    prove every number in span.first..span.end {
+      @has_noted(old self, number, exchange_with(number))
+    }
+
     prove every number in 0..@wheels.size { @has_noted(old self, number, exchange_with(number)) }
-    if survey.unfinished == 0 {
-      @queue.remove(place)
-      continue
-    }
-
-    if pulses > 0 {
-      @moving[@moving_count] = field
-      @moving_count += 1
-      if survey.longest_lag == 1 and pulses < survey.unfinished { @queue.begin_landing() }
-    }
-
-    // Against its equals, a field holds all the motors that its landing will need, from its first
-    // flap. If it has to wait for them, so do the equals behind it, or small changes could keep a
-    // large one out.
-    motors = survey.motors_to_land(@motor_limit)
-    spare_motors -= pulses
-    free_motors = offered - min(motors, offered)
-    ticks_held = max(held, survey.longest_lag)
-    place = if free_motors > 0 { place + 1 } else { @queue.skip_equals(place) }
   }
 }
 
-// Gives one field its part of a tick. Returns how it stood, and how many motors it started.
-fn Board.advance(edit self, span: Span, free_motors: Size, ticks_held: Size) -> (Survey, Size) {
-  proved require span.end <= @wheels.size and 0 < free_motors <= @motor_limit
+// Gives the field at one place in line its part of a tick, or takes it out if it has finished.
+// Returns the place of the next field that could move.
+fn Board.advance(edit self, place: Size, edit supply: Supply) -> Size {
+  proved require @moving_count <= place < @queue.fields.size
+  proved require supply.free <= supply.spare <= @motor_limit
+  proved require @is_checked(@spans[@queue.fields[place]])
+  spec line = old @queue.fields
+  spec span = (old @spans)[line[place]]
+  claim place <= result <= @queue.fields.size
+    and @queue.fields.size == line.size - Int(result == place)
+  claim every at, field in @queue.fields {
+    field == line[if result == place and at >= place { at + 1 } else { at }]
+  }
+
   claim before Hardware.is_home(number) {
     span.first <= number < span.end
+      and (old @wheels)[number].needs_reading
       and not Hardware.is_home(number) called
       and not Hardware.pulse called
   }
 
   claim before Hardware.pulse(number) {
-    span.first <= number < span.end and not Hardware.pulse(number) called
+    span.first <= number < span.end <= old @wheels.size and not Hardware.pulse(number) called
   }
 
-  claim Hardware.pulse.calls.size <= min(result.0.unfinished, free_motors)
+  claim Hardware.pulse.calls.size <= old supply.spare
+  claim Hardware.pulse.calls.size == old supply.spare - supply.spare
+  claim supply.free <= supply.spare <= old supply.spare
+  claim every other, each in @spans {
+    other == line[place] or @is_checked(each) == (old self).is_checked(each)
+  }
+
+  claim result > place or supply == old supply
+  claim @moving_count <= result
+  claim identical(@spans, old @spans)
+    and identical(@queue.ranks, old @queue.ranks)
+    and @patience == old @patience
+    and @motor_limit == old @motor_limit
   claim @has_same_setup(old self) and @has_same_other_fields(old self, span)
   claim every number: Size {
     span.first <= number < span.end
@@ -431,25 +515,38 @@ fn Board.advance(edit self, span: Span, free_motors: Size, ticks_held: Size) -> 
 
   claim every number in 0..@wheels.size { @has_noted(old self, number, exchange_with(number)) }
   claim if has_pulsed_any(span.first, span.end) { @has_paced(span) }
-  claim if result.0.unfinished == 0 {
-    every number in span.first..span.end { @wheels[number].is_finished() }
-  }
-
-  claim if 0 < min(result.0.unfinished, @motor_limit) <= free_motors {
+  claim if place == 0 and result > 0 and old supply.spare == @motor_limit {
     has_pulsed_any(span.first, span.end)
   }
 
-  // A new or rehomed wheel gets its first reading when its field's turn comes.
-  var survey = Survey.of(@wheels[span.first..span.end])
+  proof queue.is_no_longer_than_board(@queue)
+  field = @queue.fields[place]
+  Span { first, end } = @spans[field]
+  var survey = Survey.of(@wheels[first..end])
   if survey.longest_lag == unknown_lag {
-    _ = @read_sensors(span)
-    survey = Survey.of(@wheels[span.first..span.end])
+    // A new or rehomed wheel gets its first reading when its field's turn comes.
+    _ = @read_sensors(@spans[field])
+    survey = Survey.of(@wheels[first..end])
   }
 
-  if survey.unfinished == 0 { return (survey, 0) }
+  prove @has_only_read(old self)
+  prove every number in first..end { not @wheels[number].needs_reading }
+  if survey.unfinished == 0 {
+    @queue.remove(place)
+    return place
+  }
 
-  motors = survey.motors_now(@wheels[span.first..span.end], @motor_limit, free_motors, ticks_held)
-  (survey, if motors > 0 { @pulse_wheels(span, survey, motors) } else { 0 })
+  if not @queue.is_behind_an_equal(place) { supply = Supply.new(supply.spare) }
+  motors = survey.motors_now(@wheels[first..end], supply, @motor_limit)
+  if survey.longest_lag == 1 and 0 < motors < survey.unfinished { @queue.begin_landing() }
+  pulses = if motors > 0 { @pulse_wheels(field, survey, motors) } else { 0 }
+  prove every number in 0..@wheels.size { @has_noted(old self, number, exchange_with(number)) } by {
+    cases Hardware.pulse(number) called
+    unfold @has_noted(old self, number, exchange_with(number))
+  }
+
+  supply = supply.after(survey, pulses, @motor_limit)
+  if supply.free > 0 { place + 1 } else { @queue.skip_equals(place) }
 }
 
 // Returns whether a fault came to light.
@@ -459,7 +556,9 @@ fn Board.read_sensors(edit self, span: Span) -> Bool {
   claim @has_same_setup(old self) and @has_noted_readings(old self, span.first, span.end)
   claim @has_same_other_fields(old self, span)
   claim before Hardware.is_home(number) {
-    span.first <= number < span.end and not Hardware.is_home(number) called
+    span.first <= number < span.end
+      and (old @wheels)[number].needs_reading
+      and not Hardware.is_home(number) called
   }
 
   var has_fault = false
@@ -480,8 +579,10 @@ fn Board.read_sensors(edit self, span: Span) -> Bool {
 }
 
 // Returns how many motors it started.
-fn Board.pulse_wheels(edit self, span: Span, survey: Survey, motors: Size) -> Size {
-  proved require span.end <= @wheels.size and survey.describes(@wheels[span.first..span.end])
+fn Board.pulse_wheels(edit self, field: Size, survey: Survey, motors: Size) -> Size {
+  proved require field < @spans.size and @moving_count < @moving.size
+  spec span = old @spans[field]
+  proved require survey.describes(@wheels[span.first..span.end])
   proved require motors > 0 and survey.longest_lag > 0
   proved require every number in span.first..span.end { not @wheels[number].needs_reading }
   proved require survey.longest_lag > 1 or motors == min(survey.unfinished, @motor_limit)
@@ -494,7 +595,9 @@ fn Board.pulse_wheels(edit self, span: Span, survey: Survey, motors: Size) -> Si
     }
   }
 
-  claim Hardware.pulse.calls.size <= motors and has_pulsed_any(span.first, span.end)
+  claim Hardware.pulse.calls.size <= motors and Hardware.pulse.calls.size == result
+  claim result <= motors
+  claim @moving_count == old @moving_count + 1 and has_pulsed_any(span.first, span.end)
   claim @has_same_setup(old self) and @has_noted_pulses(old self, span.first, span.end)
   claim @has_same_other_fields(old self, span)
   claim before Hardware.pulse(number) {
@@ -506,10 +609,13 @@ fn Board.pulse_wheels(edit self, span: Span, survey: Survey, motors: Size) -> Si
     not (old self).is_counted_correct(number) and (old @wheels)[number].mode is not :jammed
   }
 
+  @moving[@moving_count] = field
+  @moving_count += 1
+
   var ration = survey.ration(motors)
   rationed = ration.motors_left()
-  for number in span.first..span.end {
-    invariant Hardware.pulse.calls.size + ration.motors_left() <= motors
+  for number in @spans[field].first..@spans[field].end {
+    invariant Hardware.pulse.calls.size + ration.motors_left() == rationed
     invariant @has_noted_pulses(old self, span.first, number)
     invariant ration.is_left_of(survey.ration(motors))
     invariant if survey.longest_lag == 1 {

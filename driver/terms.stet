@@ -50,6 +50,10 @@ spec fn Board.has_same_position(self, other: Board, number: Int) -> Bool {
     and @histories[number] == other.histories[number]
 }
 
+spec fn Board.is_checked(self, span: Span) -> Bool {
+  every number in span.first..span.end { not @wheels[number].has_unchecked_flap() }
+}
+
 spec fn Board.is_fresh(self, number: Int) -> Bool {
   @wheels[number].is_fresh() and @histories[number].is_empty()
 }
@@ -127,6 +131,10 @@ spec fn has_pulsed_any(first: Size, end: Size) -> Bool {
   any number in first..end { Hardware.pulse(number) called }
 }
 
+spec fn Board.has_moved(self, field: Size) -> Bool {
+  has_pulsed_any(@spans[field].first, @spans[field].end)
+}
+
 // The wheels that have been pulsed are the field's wheels in motion, and none has started too soon.
 spec fn Board.has_paced(self, span: Span) -> Bool {
   (every number in span.first..span.end {
@@ -167,6 +175,15 @@ spec fn Board.has_noted_readings(self, earlier: Board, first: Size, end: Size) -
       identical(@wheels[number], earlier.as_read(number, exchange_with(number)))
         and @histories[number] == exchange_with(number).with_reading(earlier.histories[number])
     }
+}
+
+// Some of the wheels that needed it have been read, and nothing else has happened to any.
+spec fn Board.has_only_read(self, earlier: Board) -> Bool {
+  every number in 0..@wheels.size {
+    (not Hardware.is_home(number) called or earlier.wheels[number].needs_reading)
+      and identical(@wheels[number], earlier.as_read(number, exchange_with(number)))
+      and @histories[number] == exchange_with(number).with_reading(earlier.histories[number])
+  }
 }
 
 // Of the wheels in a range, only some that had flaps to go have been pulsed.

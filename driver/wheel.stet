@@ -199,6 +199,8 @@ pub spec fn Wheel.has_same_position(self, other: Wheel) -> Bool {
 // Nothing is known of where the wheel stands, and nothing counts against it.
 pub spec fn Wheel.is_fresh(self) -> Bool { @mode is :unread and @needs_reading and @strikes == 0 }
 
+pub spec fn Wheel.has_unchecked_flap(self) -> Bool { @needs_reading and @mode is not :unread }
+
 pub spec fn Wheel.counted_flap(self, lap: Int) -> Int {
   ahead = Int(@offset) + @count
   if ahead < lap { ahead } else { ahead - lap }
