@@ -19,7 +19,6 @@ pub fn keep_ticking(edit board: Board, ticks: Size) {
   }
 
   for tick in 0..ticks {
-    invariant board.has_same_setup(old board)
     invariant board.is_idle()
       or board.work_left() + tick - Hardware.is_moving.calls.count(call => call.result == true)
         <= needed

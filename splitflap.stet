@@ -380,7 +380,6 @@ fn Board.check_flaps(edit self) {
   claim @has_same_setup(old self) and @has_only_read(old self)
 
   for slot in 0..@moving_count {
-    invariant @queue.fields.size == old @queue.fields.size
     invariant @has_same_setup(old self) and @has_only_read(old self)
     invariant every earlier in 0..slot { @is_checked(@spans[@moving[earlier]]) }
 
@@ -446,6 +445,8 @@ fn Board.start_flaps(edit self) {
       each == span or each.end <= span.first or span.end <= each.first
     }
 
+    // This field's wheels were all on the board when the tick began.
+    prove span.end <= old @wheels.size
     prove is_untouched(span)
     spec earlier = self
     prove every number in span.first..span.end {
@@ -563,6 +564,7 @@ fn Board.read_sensors(edit self, span: Span) -> Bool {
 
   var has_fault = false
   for number in span.first..span.end {
+    // So far, just the earlier wheels that needed it have been read.
     invariant @has_noted_readings(old self, span.first, number)
 
     edit wheel = @wheels[number]
