@@ -10,10 +10,18 @@ fn main() {
   measure(fields: 12, width: 5, flaps: 40, motors: 8, rounds: 10_000)
   measure(fields: 100, width: 40, flaps: 64, motors: 200, rounds: 100)
   measure(fields: 16_384, width: 4, flaps: 256, motors: 64, rounds: 2)
+  measure(fields: 16_384, width: 4, flaps: 256, motors: 64, rounds: 2, priorities: 10)
   measure(fields: 1, width: 4096, flaps: 256, motors: 16, rounds: 2)
 }
 
-fn measure(fields: Size, width: Size, flaps: Size, motors: MotorLimit, rounds: Size) {
+fn measure(
+  fields: Size,
+  width: Size,
+  flaps: Size,
+  motors: MotorLimit,
+  rounds: Size,
+  priorities: Size = 1,
+) {
   var characters = ""
   for flap in 0..flaps { characters.push_char(Char(u8(flap))) }
   alphabet = Alphabet.new(characters)
@@ -21,6 +29,7 @@ fn measure(fields: Size, width: Size, flaps: Size, motors: MotorLimit, rounds: S
 
   var board = Board.new(motors), rig = Rig.new(motors), handles = List<Field>()
   for _ in 0..fields { handles.push(board.add_field(layout)) }
+  for at, field in handles { board.set_priority(field, at % priorities) }
   for _ in 0..fields * width { rig.add_wheel(alphabet) }
   rig.run(edit board)
 
@@ -43,6 +52,7 @@ fn measure(fields: Size, width: Size, flaps: Size, motors: MotorLimit, rounds: S
 
   memory = bytes.memory_size(board) else panic("a Board is plain data")
   Console.print("{fields} x {width} wheels, {flaps} flaps, {motors} motors: {memory} bytes")
+  if priorities > 1 { Console.print("  with {priorities} priorities") }
   Console.print("  {showing.micros() * 1000 / (rounds * fields)} ns a request")
   Console.print("  {ticking.micros() * 1000 / ticks} ns a tick, and {ticks / rounds} ticks a round")
 }

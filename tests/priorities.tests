@@ -1,3 +1,4 @@
+import random
 import splitflap { BadPriority, Field }
 import ./ground { Ground, digits }
 
@@ -264,4 +265,26 @@ test "a higher field goes on with the motors that a landing's last tick leaves" 
   chart.show(message, "111", ticks: 1)
   chart.show(score, "22")
   expect chart.finish() == ["#...", "#...", ".#..", ".#.#", "..##"]
+}
+
+test "a clock shows every second, with a long message every half minute" {
+  letters = " ABCDEFGHIJKLMNOPQRSTUVWXYZ0123456789.-!"
+  var ground = Ground.new(8), rng = random.new(1), latest = ""
+  clock = ground.add_field([digits; 3])
+  message = ground.add_field([letters; 24])
+  ground.board.set_priority(clock, 1)
+  ground.run()
+  for second in 0..600 {
+    if second % 30 == 0 {
+      expect ground.rig.text().ends_with(latest)
+      latest = ""
+      for _ in 0..24 { latest.push(letters[rng.below(letters.size)]) }
+      ground.board.show(message, latest)
+    }
+
+    time = "{second / 60}{(second % 60).zero_pad(2)}"
+    ground.board.show(clock, time)
+    ground.step(10)
+    expect ground.rig.text().starts_with(time)
+  }
 }
