@@ -2,6 +2,7 @@
 A driver for a scoreboard of split-flap wheels, each of which turns only forward and senses one home
 position. You ask for text. It picks the nearest flap for each character, staggers the starts so
 that a whole score lands together within your power limit, makes up missed flaps, and reports jams.
+Priorities let the score and the clock go ahead of a message.
 
 Add it with `stet add DIR ground/splitflap`, where DIR is this folder.
 
@@ -21,8 +22,8 @@ fn main() {
 }
 ```
 
-demo/main.stet plays a match flap by flap, with a slip, a typo and a jam. Build and run it with
-`stet run demo/main.stet`.
+demo/main.stet plays a match flap by flap, with a slip, a typo, a jam, and a goal that overtakes a
+message. Build and run it with `stet run demo/main.stet`.
 
 For real wheels, provide the `Hardware` port, whose operations are `pulse(wheel)`, `is_moving()` and
 `is_home(wheel)`. Then call `with Hardware = edit pins { board.tick() }` from your main loop.
@@ -35,6 +36,7 @@ A *field* is a run of wheels that land together, such as a score or a clock. Whe
 |-|-|
 | `add_field(alphabets)` | Adds one wheel for each alphabet, and returns their field. |
 | `show(field, text)` | Asks for one character on each wheel, or refuses the whole text. |
+| `priority(field)`, `set_priority(field, n)` | Read or set a priority, which is at first 0. Any but 0 to 9 is refused. |
 | `tick()` | Checks the last flaps and starts the next. It never waits, and can't be called too often. |
 | `is_idle()`, `has_landed(field)` | Say whether the board has finished, or a field is in place. |
 | `wheels_of(field)`, `status(wheel)` | Give a field's wheel numbers, and say if one is pending, landed or jammed. |
@@ -47,11 +49,27 @@ A *field* is a run of wheels that land together, such as a score or a clock. Whe
 character and counts as landed. To check a board, `rehome` its wheels during a break in play. That
 doesn't catch a sensor that's stuck on while its wheel is asked for the character at home.
 
+## Priorities
+After `board.set_priority(score, 1)`, the score gets motors before any field of priority 0, from the
+next tick. Fields of equal priority go in the order of their latest changes.
+
+- A lower field pauses where it stands, and later goes on with no extra flaps.
+- Meanwhile the first in line of each priority uses the motors that higher fields aren't running. It
+  waits one flap short until it can land together, or has all of the board's motors. It needs as many
+  to look for home.
+- A field with more wheels to land than there are motors lands over several ticks. Once that has
+  begun, it goes ahead of every priority, unless it's changed or a fault comes to light in it. So with
+  8 motors, the landing of a 24-wheel message can delay a goal by 2 ticks.
+- Landings and jams are reported at the next tick, even in a field that's paused.
+
+**A higher field that never rests can keep a lower one from landing, for ever.** Leave it some ticks
+with a motor for each of its wheels, or with all of the motors if it has more wheels than that.
+
 ## What's proved
-These hold for any board, after any sequence of calls. A wheel is *healthy* if, since it was added or
-rehomed, each pulse has dropped one flap, it hasn't moved otherwise, and its sensor has told the
-truth (driver/history.stet). What it *really* shows also depends on its offset being right. What it
-shows *by its count* is what the driver believes, which a slip can make wrong.
+These hold for any board, with any priorities, after any sequence of calls. A wheel is *healthy* if,
+since it was added or rehomed, each pulse has dropped one flap, it hasn't moved otherwise, and its
+sensor has told the truth (driver/history.stet). What it *really* shows also depends on its offset
+being right. What it shows *by its count* is what the driver believes, which a slip can make wrong.
 
 **Ending on the text**
 - If you keep ticking and ask for nothing new, the board becomes idle, whatever its sensors say, so
@@ -76,35 +94,48 @@ shows *by its count* is what the driver believes, which a slip can make wrong.
   by the counts, and leaves out a wheel that's looking for home and finds its character there.
 - A tick ends. It doesn't panic or allocate unless your `Hardware` does.
 
+**Going first**
+- Fields stand in line by priority, apart from at most one at the front that's marked as landing.
+  When a field gets and loses that mark is only tested.
+- Each tick that finds the motors still moves the first field in line, or leaves the board idle.
+- That tick also checks every flap that has stopped, whoever gets the motors.
+
 **What each call changes**
 - Text is refused exactly when it has the wrong width or a character that its wheel lacks. Accepted
   text replaces that field's request, and no other.
 - `add_field`, `rehome`, `set_offset` and `learn_offset` leave every earlier request, and every other
   wheel, as it was. No call that's refused changes anything.
+- `set_priority` accepts exactly 0 to 9. It changes no wheel, request or other field's priority,
+  doesn't count as a change, and leaves an idle board idle. No other call changes a priority.
 - `learn_offset` takes a sighting exactly when the wheel has landed and has that character. The new
   offset explains the sighting, and is called certain exactly when all that do are equivalent.
 
 ## What's only tested
-- The order of waiting fields, that a field doesn't pause, and how soon it lands.
-- That a field with too few motors finishes its landing in consecutive ticks.
+- That a field moves on the very ticks that it would if the lower ones were at rest.
+- Who gets spare motors, the order of equal fields, that a field doesn't pause among its equals, and
+  how soon it lands.
+- That a field with too few motors finishes its landing in consecutive ticks, ahead of every priority.
 - How many wasted pulses make a jam, and so that a wheel with fewer recovers.
 - That ambiguous sightings close in on the true offset.
 - When `add_field` refuses a layout, the details of each refusal, and the memory per wheel.
 
-The tests use the simulator, on examples and on generated matches. Nothing has been run on real wheels.
+The tests use the simulator, on examples and on generated matches, and compare priorities with a plain
+model. Nothing has been run on real wheels.
 
-Wheel numbers are checked at run time, and one that's out of range panics. Using a field with the
-wrong board isn't always caught.
+Wheel numbers are checked at run time, and one that's out of range panics. A field is only for its own
+board, and using it with another isn't always caught.
 
 ## Size and speed
 A wheel takes 8 bytes, which is why it has at most 256 flaps, and a board at most 256 different
-alphabets. A tick looks only at the fields that are moving or next in line, but a field that joins or
-leaves the line takes time in proportion to its length. If 16,384 fields all finish in one tick, that
-tick takes about 20 ms. The times below are averages from bench/main.stet, and include the simulator.
+alphabets. A tick looks only at the fields that are moving or next in line at each priority, but a
+field that joins or leaves the line, or is given a priority, takes time in proportion to the line's
+length. If 16,384 fields all finish in one tick, that tick takes about 20 ms. The times below are
+averages from bench/main.stet, and include the simulator.
 
 | Fields x wheels | Flaps | Motors | A request | A tick |
 |-|-:|-:|-:|-:|
 | 12 x 5 | 40 | 8 | 0.6 µs | 0.2 µs |
 | 100 x 40 | 64 | 200 | 4 µs | 4 µs |
 | 16,384 x 4 | 256 | 64 | 2 µs | 1 µs |
+| 16,384 x 4, with 10 priorities | 256 | 64 | 2 µs | 2 µs |
 | 1 x 4,096 | 256 | 16 | 600 µs | 13 µs |
