@@ -5,7 +5,7 @@ pub const max_priority = 9
 pub type Priority = Int where 0 <= it <= max_priority
 
 // A board's changes are numbered in order, and `changed_at` is that of this field's latest.
-pub data Rank { priority: Priority = 0, changed_at: Int = 0 }
+pub data Rank { priority: Priority, changed_at: Int }
 
 fn Rank.is_ahead_of(self, other: Rank) -> Bool {
   @priority > other.priority or (@priority == other.priority and @changed_at < other.changed_at)
@@ -48,8 +48,9 @@ pub fn Queue.new() -> Queue { Queue {} }
 pub fn Queue.add_field(edit self) {
   claim @fields == old @fields + [old @ranks.size] and @ranks.size == old @ranks.size + 1
 
-  @ranks.push(Rank {})
-  @note_change(@ranks.size - 1)
+  @changes += 1
+  @fields.push(@ranks.size)
+  @ranks.push(Rank { priority: 0, changed_at: @changes })
 }
 
 // A field that's already waiting or moving goes behind its equals too. Otherwise one that changed
