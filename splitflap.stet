@@ -445,8 +445,12 @@ fn Board.start_flaps(edit self) {
       each == span or each.end <= span.first or span.end <= each.first
     }
 
-    // This field's wheels were all on the board when the tick began.
-    prove span.end <= old @wheels.size
+    // Any of this field's wheels may still be pulsed.
+    prove every number: Size {
+      not span.first <= number < span.end
+        or (number < old @wheels.size and not Hardware.pulse(number) called)
+    }
+
     prove is_untouched(span)
     spec earlier = self
     prove every number in span.first..span.end {
@@ -492,7 +496,7 @@ fn Board.advance(edit self, place: Size, edit supply: Supply) -> Size {
   }
 
   claim before Hardware.pulse(number) {
-    span.first <= number < span.end <= old @wheels.size and not Hardware.pulse(number) called
+    span.first <= number < span.end and not Hardware.pulse(number) called
   }
 
   claim Hardware.pulse.calls.size <= old supply.spare
