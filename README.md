@@ -62,8 +62,8 @@ next tick. Fields of equal priority go in the order of their latest changes.
   8 motors, the landing of a 24-wheel message can delay a goal by 2 ticks.
 - Landings and jams are reported at the next tick, even in a field that's paused.
 
-**A higher field that never rests can keep a lower one from landing, for ever.** Leave it some ticks
-with a motor for each of its wheels, or with all of the motors if it has more wheels than that.
+**A higher field that never rests can keep a lower one from landing, for ever.** To land, the lower
+one needs a tick with a spare motor for each wheel that's changing, or with all of the motors.
 
 ## What's proved
 These hold for any board, with any priorities, after any sequence of calls. A wheel is *healthy* if,
