@@ -258,6 +258,16 @@ test "so does an overdue home, or a jam" {
   expect chart.ground.board.jammed_wheels().size == Int(to == "111")
 }
 
+test "a fault puts a landing behind every higher field, but not behind its equals" {
+  var chart = Chart.new(1)
+  message = chart.add_field(2)
+  others = [chart.add_field(1), chart.add_field(1, priority: 1), chart.add_field(1, priority: 2)]
+  chart.ground.rig.miss(0, 1)
+  chart.show(message, "11", ticks: 1)
+  for field in others { chart.show(field, "1") }
+  expect chart.finish() == ["#..#..", "....#.", ".....#", "..#...", ".#...."]
+}
+
 test "a higher field goes on with the motors that a landing's last tick leaves" {
   var chart = Chart.new(2)
   message = chart.add_field(3)
