@@ -1,15 +1,7 @@
 # Notes
 
 ## Open questions
-- **Which is "the first waiting field" of a priority?** Taken as the one with the oldest change that
-  has yet to land, even while it's moving. Its equals queue behind it as on a board of one priority,
-  so while it waits one flap short, the spare motors pass them by and go to lower priorities.
-- **Who gets the motors that a landing leaves in its last tick?** They're spare, even for a higher
-  field, which goes on with them however few. If the next field in line has the landing's own
-  priority, it waits as it would behind any equal.
-- **Do reports wait on a board of one priority?** Taken as no, so a field that's sent to the back in
-  mid-flap has that flap checked at the next tick. Its wheels move as they did before priorities,
-  unless one is knocked, or its sensor changes, between that tick and the field's turn.
+None.
 
 ## Rules that must always hold
 1. Once requests stop, every healthy wheel of every priority ends on its latest character.
@@ -22,6 +14,8 @@
 8. A field is never delayed by a lower one, except while that one finishes a landing that it has
    begun. Otherwise its wheels move on the very ticks that they would if every lower field were at
    rest.
+9. Swapping the same two fields twice running leaves each with the text that it had.
+10. A swap changes no other field's text, and no priority or offset.
 
 ## Other rules
 **Text and offsets**
@@ -35,6 +29,15 @@
 - A sighting that fits several offsets is reported as ambiguous, and the nearest one forward is used
   until another sighting contradicts it.
 
+**Swaps**
+- A swap asks each of two fields for the other's latest text, landed or not. A field that was never
+  given text has the first character of each of its wheels. Jams stay with their wheels.
+- For each field that's new text like any other, and each lands in its own time. The one that's named
+  first counts as changed first. Swapping back is another change, even before a tick.
+- A swap of equal texts, or of a field with itself, is accepted and isn't a change.
+- A swap is refused if the widths differ, or if either text has a character that its new wheel lacks
+  (rule 4). Then neither field changes.
+
 **Priorities**
 - A field's priority is 0 to 9, and at first 0. Any other is refused. It can be set at any time,
   counts from the next tick, leaves the text alone, and isn't a change.
@@ -46,6 +49,9 @@
 - Every motor that higher fields don't run in a tick is spare for lower ones. The first waiting field
   of a priority goes on with those, however few. It waits one flap short until a tick has a motor for
   each of its wheels that has yet to land, or all of the board's motors.
+- The first waiting field of a priority is the one with the oldest change that has yet to land, even
+  while it's moving. Its equals wait behind it, so while it stands one flap short, the spare motors
+  pass them by and go to lower priorities.
 - A field with enough motors doesn't pause between its first flap and its landing, unless a request,
   a fault, a new priority or a higher field intervenes. With too few, its wheels take turns. One that
   has a wheel looking for home moves only while there are motors for its whole landing.
@@ -56,11 +62,14 @@
 - Once such a field has dropped the first of those flaps, it goes ahead of every priority until it
   has dropped them all. It loses that right if it's changed, or if a fault comes to light in it,
   which is any home that's early or overdue. It earns the right anew if it begins another landing.
+- Motors left over in a landing's last tick are spare, even for a higher field, which goes on with
+  them however few. A field of the landing's own priority waits as it would behind any equal.
 - The rest of a field waits for a wheel that's looking for home. If that wheel finds its character at
   home, it stays still, and so lands early, by up to a lap. A miss that only comes to light on the
   last flap makes that wheel land late.
 - A landing or a jam is reported at the first tick after the flap that settles it has stopped,
-  whoever gets the motors. A new or rehomed wheel that needs no flap may wait for its field's turn.
+  whoever gets the motors, and on a board of one priority too. A new or rehomed wheel that needs no
+  flap may wait for its field's turn.
 
 **Faults**
 - A wheel that has slipped isn't healthy. A miss or a jam away from home isn't noticed until home is
