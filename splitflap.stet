@@ -203,7 +203,25 @@ pub fn Board.show(edit self, field: Field, text: Str) fails BadText uses nothing
     }
   }
 
-  targets = @flaps_for(field, text.char_list())
+  @aim(field, @flaps_for(field, text.char_list()))
+}
+
+// Asks each field for the other's latest text, whether or not it has landed, with `first` changed
+// first. If `show` would refuse either text, this fails as that would, and neither field changes.
+pub fn Board.swap(edit self, first: Field, second: Field) fails BadText uses nothing {
+  first_targets = @flaps_for(first, @latest_text(second))
+  second_targets = @flaps_for(second, @latest_text(first))
+  @aim(first, first_targets)
+  @aim(second, second_targets)
+}
+
+fn Board.latest_text(self, field: Field) -> List<Char> {
+  Span { first, end } = @spans[field.index]
+  @wheels[first..end].map(wheel => @alphabets[wheel.alphabet_index].flaps[wheel.target])
+}
+
+// Sends each of a field's wheels to a flap. It's a change unless they were all going there already.
+fn Board.aim(edit self, field: Field, targets: [u8]) {
   first = @spans[field.index].first
   var is_changed = false
   for position, target in targets {

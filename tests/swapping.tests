@@ -1,0 +1,138 @@
+import splitflap { Field }
+import ./chart { Chart }
+import ./ground { Ground, digits }
+
+// Returns a board that's idle with one field on "12" and another on "07".
+fn half_time(motors: Size) -> (Chart, Field, Field) {
+  var chart = Chart.new(motors)
+  home = chart.add_field(2)
+  away = chart.add_field(2)
+  chart.ground.change(home, "12")
+  chart.ground.change(away, "07")
+  (chart, home, away)
+}
+
+test "swapped fields each land in their own time" {
+  var (chart, home, away) = half_time(motors: 4)
+  chart.ground.board.swap(home, away)
+  expect chart.finish() == ["#########", "....#####", "....#....", "#####...."]
+  expect chart.ground.rig.text() == "0712"
+}
+
+test "the field that's named first counts as changed first" {
+  var (chart, home, away) = half_time(motors: 2)
+  var reversed = copy chart
+  chart.ground.board.swap(home, away)
+  expect chart.finish() == ["#########.....", "....#####.....", ".............#", ".........#####"]
+
+  reversed.ground.board.swap(away, home)
+  expect reversed.finish()
+    == [".....#########", ".........#####", "....#.........", "#####........."]
+}
+
+test "priorities stay with their fields" {
+  var (chart, home, away) = half_time(motors: 2)
+  chart.ground.board.set_priority(away, 1)
+  chart.ground.board.swap(home, away)
+  expect chart.finish() == ["####.#####", ".....#####", "....#.....", "#####....."]
+  expect chart.ground.board.priority(away) == 1 and chart.ground.board.priority(home) == 0
+}
+
+test "a text that hasn't landed changes places with one that was never given" {
+  var chart = Chart.new(4)
+  home = chart.add_field(2)
+  away = chart.add_field(2)
+  chart.show(home, "05", ticks: 2)
+  chart.ground.board.swap(home, away)
+  expect chart.finish() == ["..........", "##########", "..........", "..#####..."]
+  expect chart.ground.rig.text() == "0005"
+}
+
+test "swapping equal texts, or a field with itself, isn't a change" {
+  var chart = Chart.new(2)
+  home = chart.add_field(2)
+  away = chart.add_field(2)
+  chart.show(home, "55")
+  chart.show(away, "55", ticks: 1)
+  chart.ground.board.swap(away, home)
+  chart.ground.board.swap(home, home)
+  expect chart.finish() == ["#####.....", "#####.....", ".....#####", ".....#####"]
+}
+
+test "nor is it if the equal texts are on different flaps" {
+  var ground = Ground.new(1)
+  left = ground.add_field(["aba"])
+  right = ground.add_field(["bca"])
+  ground.change(right, "a")
+  ground.board.swap(left, right)
+  expect ground.board.is_idle()
+}
+
+test "swapping twice before a tick starts no motor" {
+  var (chart, home, away) = half_time(motors: each(1..=4))
+  chart.ground.board.swap(home, away)
+  chart.ground.board.swap(home, away)
+  expect chart.finish() == ["", "", "", ""] and chart.ground.rig.text() == "1207"
+}
+
+test "fields of different widths can't be swapped" {
+  var (chart, home, _) = half_time(motors: 4)
+  clock = chart.add_field(3)
+  chart.ground.change(clock, "345")
+  expect chart.ground.board.swap(home, clock) fails :wrong_width(2, 3)
+  expect chart.ground.board.swap(clock, home) fails :wrong_width(3, 2)
+  expect chart.ground.board.is_idle()
+}
+
+test "a jam stays with its wheel, and the text that it missed changes sides" {
+  var (chart, home, away) = half_time(motors: each(1..=4))
+  edit ground = chart.ground
+  ground.rig.jam(1)
+  ground.change(home, "10")
+  expect ground.board.jammed_wheels() == [1]
+
+  ground.board.swap(home, away)
+  expect not ground.run()[1].contains("#")
+  expect ground.rig.text() == "0210" and ground.board.jammed_wheels() == [1]
+
+  ground.rig.unjam(1)
+  ground.board.rehome(1)
+  ground.run()
+  expect ground.rig.text() == "0710"
+}
+
+test "characters change places, whatever their wheels' alphabets and offsets" {
+  var ground = Ground.new(2)
+  left = ground.add_field(["é12", "xyz"], showing: each(0..3), offset: 2)
+  right = ground.add_field(["21é", "zxyx"])
+  for wheel in 0..2 { ground.board.set_offset(wheel, 2) }
+  ground.step(each(0, 1, 20))
+  ground.board.swap(left, right)
+  ground.run()
+  expect ground.rig.text() == "2zéx"
+  expect List.filled_by(4, wheel => ground.board.offset(wheel)) == [2, 2, 0, 0]
+}
+
+test "a swap is refused whole if either text has a character that its new wheel lacks" {
+  var ground = Ground.new(2)
+  score = ground.add_field([digits, digits])
+  period = ground.add_field([digits, "012H"])
+  ground.change(score, "32")
+  ground.change(period, "1H")
+  expect ground.board.swap(score, period) fails :no_flap(1, 'H')
+  expect ground.board.swap(period, score) fails :no_flap(1, 'H')
+  expect ground.board.is_idle()
+
+  ground.board.show(period, "10")
+  ground.board.swap(period, score)
+  ground.run()
+  expect ground.rig.text() == "1032"
+}
+
+test "fields with no wheels can be swapped" {
+  var ground = Ground.new(1)
+  fields = [ground.add_field([]), ground.add_field([])]
+  ground.run()
+  ground.board.swap(fields[0], fields[1])
+  expect ground.board.is_idle()
+}
