@@ -104,6 +104,13 @@ fn Model.show(edit self, field: Size, digits: [Int]) {
   if @landing == field { @landing = none }
 }
 
+fn Model.swap(edit self, first: Size, second: Size) {
+  first_had = copy @wanted[edges[first]..edges[first + 1]]
+  second_had = copy @wanted[edges[second]..edges[second + 1]]
+  @show(first, second_had)
+  @show(second, first_had)
+}
+
 fn Model.to_go(self, wheel: Size) -> Int { (@wanted[wheel] - @shown[wheel]).floor_mod(flaps.size) }
 
 // Returns the wheels that have yet to land, with the furthest first.
@@ -172,6 +179,17 @@ test "a board moves and reports as the model does, and ends on its text" (
         digits = any_digits(edit rng, field)
         model.show(field, digits)
         game.ground.board.show(game.fields[field], text_of(digits))
+      }
+    }
+
+    while tick < 100 and rng.below(pause) == 0 {
+      (first, second) = (rng.below(field_count), rng.below(field_count))
+      edit board = game.ground.board
+      if width(first) == width(second) {
+        model.swap(first, second)
+        board.swap(game.fields[first], game.fields[second])
+      } else {
+        expect board.swap(game.fields[first], game.fields[second]) fails :wrong_width(_, _)
       }
     }
 

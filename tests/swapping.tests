@@ -1,4 +1,5 @@
-import splitflap { Field }
+import random
+import splitflap { Field, Hardware }
 import ./chart { Chart }
 import ./ground { Ground, digits }
 
@@ -135,4 +136,75 @@ test "fields with no wheels can be swapped" {
   ground.run()
   ground.board.swap(fields[0], fields[1])
   expect ground.board.is_idle()
+}
+
+// Three fields whose wheels have the letters on different flaps. Only some have a d.
+const layouts: List<List<Text>> = [
+  ["abcd", "cabbac", "bca"],
+  ["dcba", "abc", "ccab"],
+  ["bac", "bcabca", "adcb"],
+]
+
+type Motors = Int where 1 <= it <= 7
+
+// Gives a wheel a fault or a repair, which the seed chooses.
+fn disturb(edit ground: Ground, seed: u32) {
+  var rng = random.new(seed)
+  wheel = rng.below(9)
+  match rng.below(4) {
+    0 => ground.rig.miss(wheel, 1 + rng.below(20))
+    1 => ground.rig.nudge(wheel)
+    2 => ground.board.rehome(wheel)
+    else => ground.board.set_offset(wheel, rng.below(3))
+  }
+}
+
+test "a swap moves the wheels just as sending both texts again would" (seed: u32, motors: Motors) {
+  var rng = random.new(seed), swapped = Ground.new(motors), fields = List<Field>()
+  for layout in layouts {
+    field = swapped.add_field(layout.map(flaps => flaps[..]), showing: rng.below(3))
+    swapped.board.set_priority(field, rng.below(2))
+    fields.push(field)
+  }
+
+  var resent = copy swapped, texts: List<Text> = ["acb", "dac", "bba"]
+  for _ in 0..300 {
+    (first, second) = (rng.below(3), rng.below(3))
+    match rng.below(8) {
+      0 => {
+        texts[first].clear()
+        for flaps in layouts[first] { texts[first].push(flaps[rng.below(flaps.size)]) }
+        swapped.board.show(fields[first], texts[first])
+        resent.board.show(fields[first], texts[first])
+      }
+      1 | 2 if fits(texts[first], second) and fits(texts[second], first) => {
+        swapped.board.swap(fields[first], fields[second])
+        texts.swap(first, second)
+        for field in [first, second] { resent.board.show(fields[field], texts[field]) }
+      }
+      1 | 2 => expect swapped.board.swap(fields[first], fields[second]) fails :no_flap(_, 'd')
+      3 => {
+        event = u32(rng.below(1_000_000))
+        disturb(edit swapped, event)
+        disturb(edit resent, event)
+      }
+      else => expect start_flaps(edit swapped) == start_flaps(edit resent)
+    }
+
+    expect swapped.board.is_idle() == resent.board.is_idle()
+    for wheel in 0..9 {
+      expect swapped.board.status(wheel) == resent.board.status(wheel)
+    }
+  }
+}
+
+fn fits(text: Str, field: Size) -> Bool {
+  [0, 1, 2].all(position => layouts[field][position].has(text[position]))
+}
+
+// Returns the wheels that a tick pulses, and leaves them moving, so that calls come in mid-flap.
+fn start_flaps(edit ground: Ground) -> List<Size> {
+  ground.rig.settle()
+  with Hardware = edit ground.rig { ground.board.tick() }
+  ground.rig.moving
 }
