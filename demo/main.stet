@@ -62,6 +62,7 @@ fn main() {
   watch("Four digits change, so they take turns and land in two ticks.", edit board, edit rig)
 
   overtake_a_message(score_layout)
+  change_ends([tens, units])
 }
 
 // The next pitch has a board with a message in place of the period.
@@ -81,6 +82,32 @@ fn overtake_a_message(score_layout: [Alphabet]) {
   watch("A drop goal overtakes it. The message waits one flap short.", edit board, edit rig)
 }
 
+// The third pitch has a name and a score for each end.
+fn change_ends(score_layout: [Alphabet]) {
+  name_layout = List.filled(3, Alphabet.new(" AEKLMO"))
+  var board = Board.new(motor_limit), rig = Rig.new(motor_limit)
+  left_name = board.add_field(name_layout)
+  left_score = board.add_field(score_layout)
+  right_name = board.add_field(name_layout)
+  right_score = board.add_field(score_layout)
+  for _ in 0..2 {
+    for alphabet in name_layout + score_layout { rig.add_wheel(alphabet) }
+  }
+
+  board.show(left_name, "OAK")
+  board.show(left_score, "12")
+  board.show(right_name, "ELM")
+  board.show(right_score, " 7")
+  rig.run(edit board)
+  Console.print("\nOn the third pitch, it's half time.\n{picture_of_ends(rig)}")
+
+  board.swap(left_name, right_name)
+  board.swap(left_score, right_score)
+  rig.run(edit board)
+  Console.print("\nThe teams change ends, and so do their names and scores.")
+  Console.print(picture_of_ends(rig))
+}
+
 fn watch(caption: Str, edit board: Board, edit rig: Rig) {
   Console.print("\n{caption}")
   while not board.is_idle() { watch_tick(edit board, edit rig) }
@@ -96,6 +123,13 @@ fn watch_tick(edit board: Board, edit rig: Rig) {
 }
 
 fn picture(rig: Rig) -> Text {
-  flaps = rig.text().char_list().map(character => "[{character}]")
+  flaps = framed_flaps(rig)
   "  HOME {flaps[..2].join("")}  AWAY {flaps[2..4].join("")}  {flaps[4..].join("")}"
 }
+
+fn picture_of_ends(rig: Rig) -> Text {
+  ends = framed_flaps(rig).chunks(5).map(flaps => "{flaps[..3].join("")} {flaps[3..].join("")}")
+  "  {ends.join("  -  ")}"
+}
+
+fn framed_flaps(rig: Rig) -> List<Text> { rig.text().char_list().map(character => "[{character}]") }
