@@ -90,9 +90,8 @@ fn change_ends(score_layout: [Alphabet]) {
   left_score = board.add_field(score_layout)
   right_name = board.add_field(name_layout)
   right_score = board.add_field(score_layout)
-  for _ in 0..2 {
-    for alphabet in name_layout + score_layout { rig.add_wheel(alphabet) }
-  }
+  end_layout = name_layout + score_layout
+  for alphabet in end_layout + end_layout { rig.add_wheel(alphabet) }
 
   board.show(left_name, "OAK")
   board.show(left_score, "12")
