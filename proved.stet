@@ -1,6 +1,6 @@
 // This file is only here for its proofs, and the package's users can't import it.
 
-import ./splitflap { Board, Hardware }
+import ./splitflap { Board, Field, Hardware }
 
 // Ticks any board, whatever has been asked of it so far, on any hardware.
 pub fn keep_ticking(edit board: Board, ticks: Size) {
@@ -24,6 +24,21 @@ pub fn keep_ticking(edit board: Board, ticks: Size) {
         <= needed
 
     board.tick()
+  }
+}
+
+// Swaps two fields twice running, named in either order, and carries on if a swap is refused.
+pub fn swap_twice(edit board: Board, first: Field, second: Field, is_reversed: Bool) {
+  // Every field has the text that it had.
+  claim every wheel in 0..(old board).wheel_count() {
+    board.requested(wheel) == (old board).requested(wheel)
+  }
+
+  board.swap(first, second) catch _ {}
+  if is_reversed {
+    board.swap(second, first) catch _ {}
+  } else {
+    board.swap(first, second) catch _ {}
   }
 }
 

@@ -59,6 +59,9 @@ pub type Board {
     wheel.alphabet_index < @alphabets.size and wheel.fits(@alphabets[wheel.alphabet_index])
   }
 
+  // A character has just one target, so the same text again is never taken for a change.
+  claim every wheel in @wheels { @alphabets[wheel.alphabet_index].is_first(wheel.target) }
+
   // What the driver believes of each wheel is true, for as long as that wheel is healthy.
   claim @histories.size == @wheels.size and every number, wheel in @wheels {
     follows(wheel, @histories[number], @alphabets[wheel.alphabet_index].flaps.size)
@@ -209,6 +212,32 @@ pub fn Board.show(edit self, field: Field, text: Str) fails BadText uses nothing
 // Asks each field for the other's latest text, whether or not it has landed, with `first` changed
 // first. If `show` would refuse either text, this fails as that would, and neither field changes.
 pub fn Board.swap(edit self, first: Field, second: Field) fails BadText uses nothing {
+  spec a = old @spans[first.index]
+  spec b = old @spans[second.index]
+
+  claim succeeds == ((old self).can_take_text(a, b) and (old self).can_take_text(b, a))
+  claim if succeeds {
+    @has_text_of(a, old self, b) and @has_text_of(b, old self, a)
+  }
+
+  // Only the texts change places, so offsets and jams stay with their wheels.
+  claim @has_same_wheels_but_for_text(old self)
+  claim every number in 0..@wheels.size {
+    a.first <= number < a.end or b.first <= number < b.end or @has_same_wheel(old self, number)
+  }
+
+  // Either nothing changes, or these are the two latest changes, in the order that they're named.
+  claim if fails or (old self).has_text_of(a, old self, b) {
+    identical(self, old self)
+  } else {
+    ranks = @queue.ranks
+    ranks[first.index].changed_at < ranks[second.index].changed_at and every index, rank in ranks {
+      index == first.index
+        or index == second.index
+        or (rank == (old @queue.ranks)[index] and rank.changed_at < ranks[first.index].changed_at)
+    }
+  }
+
   first_targets = @flaps_for(first, @latest_text(second))
   second_targets = @flaps_for(second, @latest_text(first))
   @aim(first, first_targets)
@@ -216,12 +245,46 @@ pub fn Board.swap(edit self, first: Field, second: Field) fails BadText uses not
 }
 
 fn Board.latest_text(self, field: Field) -> List<Char> {
+  spec span = @spans[field.index]
+  claim result.size == span.end - span.first
+  claim every position, character in result { character == @requested(span.first + position) }
+
   Span { first, end } = @spans[field.index]
   @wheels[first..end].map(wheel => @alphabets[wheel.alphabet_index].flaps[wheel.target])
 }
 
 // Sends each of a field's wheels to a flap. It's a change unless they were all going there already.
 fn Board.aim(edit self, field: Field, targets: [u8]) {
+  proved require field.index < @spans.size
+  spec span = old @spans[field.index]
+  proved require targets.size == span.end - span.first
+  proved require every position, target in targets {
+    @alphabet_of(span.first + position).is_first(target)
+  }
+
+  claim @has_same_wheels_but_for_text(old self)
+  claim every number, wheel in @wheels {
+    if span.first <= number < span.end {
+      wheel.target == targets[number - span.first]
+    } else {
+      @has_same_wheel(old self, number)
+    }
+  }
+
+  spec is_same_text = every position, target in targets {
+    (old @wheels)[span.first + position].target == target
+  }
+
+  claim if is_same_text {
+    identical(self, old self)
+  } else {
+    every index, rank in @queue.ranks {
+      index == field.index
+        or (rank == (old @queue.ranks)[index]
+          and rank.changed_at < @queue.ranks[field.index].changed_at)
+    }
+  }
+
   first = @spans[field.index].first
   var is_changed = false
   for position, target in targets {
@@ -252,6 +315,7 @@ fn Board.flaps_for(self, field: Field, characters: [Char]) -> List<u8> fails Bad
   claim if succeeds {
     result.size == characters.size and every position, flap in result {
       @flaps_of(span.first + position).get(flap) == characters[position]
+        and @alphabet_of(span.first + position).is_first(flap)
     }
   }
 

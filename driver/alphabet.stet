@@ -25,6 +25,7 @@ pub fn Alphabet.new(characters: Str) -> Alphabet fails BadFlapCount {
 pub fn Alphabet.find(self, character: Char) -> u8? {
   claim (result is not none) == @flaps.has(character)
   claim if result is some(flap) { flap < @flaps.size and @flaps[flap] == character }
+  claim if result is some(flap) { @is_first(flap) }
 
   u8(try @flaps.find(character))
 }
@@ -71,6 +72,11 @@ pub fn Alphabet.is_landmark(self, flap: u8) -> Bool {
   }
 
   true
+}
+
+// The flap exists, and no earlier one has its character.
+pub spec fn Alphabet.is_first(self, flap: Int) -> Bool {
+  0 <= flap < @flaps.size and every earlier in 0..flap { @flaps[earlier] != @flaps[flap] }
 }
 
 // Whether a wheel that starts at `from` first shows the character after exactly `steps` flaps.

@@ -17,6 +17,23 @@ spec fn Board.can_show(self, span: Span, characters: [Char]) -> Bool {
     and every position, character in characters { @flaps_of(span.first + position).has(character) }
 }
 
+// One field is as wide as another, and each of its wheels has the character that the other's was
+// asked for.
+spec fn Board.can_take_text(self, span: Span, source: Span) -> Bool {
+  span.end - span.first == source.end - source.first
+    and every position in 0..span.end - span.first {
+      @flaps_of(span.first + position).has(@requested(source.first + position))
+    }
+}
+
+// One field's latest text is the same as that of `source` on the other board.
+spec fn Board.has_text_of(self, span: Span, other: Board, source: Span) -> Bool {
+  span.end - span.first == source.end - source.first
+    and every position in 0..span.end - span.first {
+      @requested(span.first + position) == other.requested(source.first + position)
+    }
+}
+
 // The wheel has counted every pulse since home, and that puts it on its requested character.
 spec fn Board.is_counted_correct(self, number: Int) -> Bool {
   wheel = @wheels[number]
@@ -48,6 +65,14 @@ spec fn Board.has_same_wheel(self, other: Board, number: Int) -> Bool {
 spec fn Board.has_same_position(self, other: Board, number: Int) -> Bool {
   @wheels[number].has_same_position(other.wheels[number])
     and @histories[number] == other.histories[number]
+}
+
+spec fn Board.has_same_wheels_but_for_text(self, other: Board) -> Bool {
+  @wheels.size == other.wheels.size and every number, wheel in @wheels {
+    @flaps_of(number) == other.flaps_of(number)
+      and wheel.offset == other.wheels[number].offset
+      and @has_same_position(other, number)
+  }
 }
 
 spec fn Board.is_checked(self, span: Span) -> Bool {

@@ -15,7 +15,7 @@ pub type Wheel {
   pub readonly offset: u8 = 0,
   // The flaps that have fallen since home.
   pub readonly count: u8 = 0,
-  // Any one of the flaps that have the requested character.
+  // The first of the flaps that have the requested character.
   pub readonly target: u8 = 0,
   // The distance to the nearest of those flaps, which is kept so that a step needs no search.
   pub readonly to_go: u8 = 0,
