@@ -55,6 +55,24 @@ fn measure(
   if priorities > 1 { Console.print("  with {priorities} priorities") }
   Console.print("  {showing.micros() * 1000 / (rounds * fields)} ns a request")
   Console.print("  {ticking.micros() * 1000 / ticks} ns a tick, and {ticks / rounds} ticks a round")
+  if fields > 1 { measure_swaps(edit board, edit rig, handles, rounds) }
+}
+
+// Swaps each field in the first half of the board with its partner in the second.
+fn measure_swaps(edit board: Board, edit rig: Rig, fields: [Field], rounds: Size) {
+  pairs = fields.size / 2
+  var swapping = 0s
+  for _ in 0..rounds {
+    var wanted = rig.text().char_list()
+    wanted.rotate_left(wanted.size / 2)
+    started = Clock.monotonic()
+    for at in 0..pairs { board.swap(fields[at], fields[pairs + at]) }
+    swapping += Clock.monotonic() - started
+    rig.run(edit board)
+    if rig.text().char_list() != wanted { panic("the board shows the wrong text") }
+  }
+
+  Console.print("  {swapping.micros() * 1000 / (rounds * pairs)} ns a swap")
 }
 
 fn random_text(edit rng: random.Rng, alphabet: Alphabet, width: Size) -> Text {
