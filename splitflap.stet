@@ -163,7 +163,15 @@ pub fn Board.add_field(edit self, layout: [Alphabet]) -> Field fails TooManyAlph
 
   @alphabets.append(unseen)
   first = @wheels.size
-  for alphabet in layout {
+  for added, alphabet in layout {
+    // So far, each new wheel has its own alphabet and is aimed at its first flap.
+    invariant @wheels.size == first + added and every position in 0..added {
+      @flaps_of(first + position) == layout[position].flaps
+        and @wheels[first + position].target == 0
+        and @wheels[first + position].offset == 0
+        and @is_fresh(first + position)
+    }
+
     index = @alphabets.find(alphabet) else panic("the layout's alphabets were just added")
     @wheels.push(Wheel.new(u8(index)))
     @histories = proof_only(@histories + [[]])
