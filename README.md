@@ -2,7 +2,8 @@
 A driver for a scoreboard of split-flap wheels, each of which turns only forward and senses one home
 position. You ask for text. It picks the nearest flap for each character, staggers the starts so
 that a whole score lands together within your power limit, makes up missed flaps, and reports jams.
-Priorities let the score and the clock go ahead of a message.
+Priorities let the score and the clock go ahead of a message, and one call swaps two fields when the
+teams change ends.
 
 Add it with `stet add DIR ground/splitflap`, where DIR is this folder.
 
@@ -22,8 +23,8 @@ fn main() {
 }
 ```
 
-demo/main.stet plays a match flap by flap, with a slip, a typo, a jam, and a goal that overtakes a
-message. Build and run it with `stet run demo/main.stet`.
+demo/main.stet plays a match flap by flap, with a slip, a typo, a jam, a goal that overtakes a
+message, and a change of ends. Build and run it with `stet run demo/main.stet`.
 
 For real wheels, provide the `Hardware` port, whose operations are `pulse(wheel)`, `is_moving()` and
 `is_home(wheel)`. Then call `with Hardware = edit pins { board.tick() }` from your main loop.
@@ -36,6 +37,7 @@ A *field* is a run of wheels that land together, such as a score or a clock. Whe
 |-|-|
 | `add_field(alphabets)` | Adds one wheel for each alphabet, and returns their field. |
 | `show(field, text)` | Asks for one character on each wheel, or refuses the whole text. |
+| `swap(first, second)` | Asks each of two fields for the other's latest text, or refuses and changes neither. |
 | `priority(field)`, `set_priority(field, n)` | Read or set a priority, which is at first 0. Any but 0 to 9 is refused. |
 | `tick()` | Checks the last flaps and starts the next. It never waits, and can't be called too often. |
 | `is_idle()`, `has_landed(field)` | Say whether the board has finished, or a field is in place. |
@@ -64,6 +66,25 @@ next tick. Fields of equal priority go in the order of their latest changes.
 
 **A higher field that never rests can keep a lower one from landing, for ever.** To land, the lower
 one needs a tick with a spare motor for each wheel that's changing, or with all of the motors.
+
+## Changing ends
+At half time, swap the names and the scores. You needn't remember what they say.
+
+```stet
+// OAK 12 - ELM  7
+board.swap(left_name, right_name)
+board.swap(left_score, right_score)
+rig.run(edit board)
+// ELM  7 - OAK 12
+```
+
+- Each field is asked for the other's latest text, whether or not that has landed. One that was never
+  given text has the first character of each of its wheels.
+- Priorities stay with their fields, and offsets and jams with their wheels.
+- For each field it's new text like any other, and each lands in its own time. The one that you name
+  first counts as changed first. A swap of equal texts, or of a field with itself, isn't a change.
+- The fields may have different alphabets. A swap fails with `BadText`, as `show` does, if their
+  widths differ or either text has a character that its new wheel lacks.
 
 ## What's proved
 These hold for any board, with any priorities, after any sequence of calls. A wheel is *healthy* if,
@@ -103,6 +124,11 @@ being right. What it shows *by its count* is what the driver believes, which a s
 **What each call changes**
 - Text is refused exactly when it has the wrong width or a character that its wheel lacks. Accepted
   text replaces that field's request, and no other.
+- A swap is refused exactly when the widths differ or either text has a character that its new wheel
+  lacks. Otherwise each field gets the other's request. No other request changes, and no offset or jam.
+- Swapping the same two fields twice running leaves every field with the request that it had.
+- A swap of equal texts changes nothing. Any other that's accepted counts as the board's two latest
+  changes, in the order that the fields are named.
 - `add_field`, `rehome`, `set_offset` and `learn_offset` leave every earlier request, and every other
   wheel, as it was. No call that's refused changes anything.
 - `set_priority` accepts exactly 0 to 9. It changes no wheel, request or other field's priority,
@@ -115,12 +141,13 @@ being right. What it shows *by its count* is what the driver believes, which a s
 - Who gets spare motors, the order of equal fields, that a field doesn't pause among its equals, and
   how soon it lands.
 - That a field with too few motors finishes its landing in consecutive ticks, ahead of every priority.
+- That after a swap the wheels move on the very ticks that they would after two calls of `show`.
 - How many wasted pulses make a jam, and so that a wheel with fewer recovers.
 - That ambiguous sightings close in on the true offset.
 - When `add_field` refuses a layout, the details of each refusal, and the memory per wheel.
 
-The tests use the simulator, on examples and on generated matches, and compare priorities with a plain
-model. Nothing has been run on real wheels.
+The tests use the simulator, on examples and on generated matches, and compare priorities and swaps
+with a plain model. Nothing has been run on real wheels.
 
 Wheel numbers are checked at run time, and one that's out of range panics. A field is only for its own
 board, and using it with another isn't always caught.
@@ -130,7 +157,7 @@ A wheel takes 8 bytes, which is why it has at most 256 flaps, and a board at mos
 alphabets. A tick looks only at the fields that are moving or next in line at each priority, but a
 field that joins or leaves the line, or is given a priority, takes time in proportion to the line's
 length. If 16,384 fields all finish in one tick, that tick takes about 20 ms. The times below are
-averages from bench/main.stet, and include the simulator.
+averages from bench/main.stet, and include the simulator. A swap takes about as long as two requests.
 
 | Fields x wheels | Flaps | Motors | A request | A tick |
 |-|-:|-:|-:|-:|
