@@ -89,8 +89,11 @@ rig.run(edit board)
 ## What's proved
 These hold for any board, with any priorities, after any sequence of calls. A wheel is *healthy* if,
 since it was added or rehomed, each pulse has dropped one flap, it hasn't moved otherwise, and its
-sensor has told the truth (driver/history.stet). What it *really* shows also depends on its offset
-being right. What it shows *by its count* is what the driver believes, which a slip can make wrong.
+sensor has told the truth (driver/history.stet). What it shows *by its count* is what the driver
+believes, which a slip can make wrong.
+
+The rules about what a wheel *really* shows assume that its offset is right, and that its alphabet has
+one Unicode character for each real flap. Some emoji and accented letters are two.
 
 **Ending on the text**
 - If you keep ticking and ask for nothing new, the board becomes idle, whatever its sensors say, so
@@ -100,25 +103,27 @@ being right. What it shows *by its count* is what the driver believes, which a s
 - A healthy wheel is never reported as jammed.
 - Once a wheel's sensor has disagreed with its count, it doesn't land until it has sensed home. So
   one whose home is overdue, and never comes, is reported as jammed by the time the board is idle.
-- A wheel that slipped, but has been healthy since it was at home, is really correct if it has landed.
+- A wheel that slipped is really correct when it lands, if the driver has since sensed it at home and
+  it has been healthy from then on. A wheel at rest isn't sensed, even if it's knocked onto home.
 - `status` and `has_landed` say landed exactly when a wheel has found home, has had its last flap
   checked, and is correct by its count. `jammed_wheels` lists exactly the jammed ones.
 
 **Moving**
 - Only `tick` uses the hardware. It starts motors or reads sensors only once the hardware says that
   all have stopped, and then starts no more than the limit.
-- A jammed wheel gets no pulse. Nor does one that's on its character by its count. A healthy wheel
-  keeps its count once it has found home, and so stops at the nearest duplicate.
+- A jammed wheel gets no pulse. Nor does one that has found home and is on its character by its count.
+- A healthy wheel keeps its count once it has found home, and so stops at the nearest duplicate.
 - While a wheel is looking for home, those in its field that have found it get no pulse.
-- No wheel starts its last flap while another in its field has further to go, or is looking for
-  home. When one does, so do all the others that have a flap to go, up to the motor limit. This goes
-  by the counts, and leaves out a wheel that's looking for home and finds its character there.
+- A field's wheels start their last flaps together, as many at a time as the motor limit allows. None
+  does so while another has further to go, or is looking for home. This goes by their counts. It leaves
+  out jammed wheels, and a wheel that's looking for home and finds its character there.
 - A tick ends. It doesn't panic or allocate unless your `Hardware` does.
 
 **Going first**
-- Fields stand in line by priority, apart from at most one at the front that's marked as landing.
-  When a field gets and loses that mark is only tested.
-- Each tick that finds the motors still moves the first field in line, or leaves the board idle.
+- Waiting fields stand in line by priority, except that one may be let in at the front. It's only
+  tested that this is a field that's finishing its landing.
+- A tick that finds the motors stopped starts at least one wheel of the first field in line, or leaves
+  the board idle. Who gets the other motors is only tested.
 - That tick also checks every flap that has stopped, whoever gets the motors.
 
 **What each call changes**
@@ -127,14 +132,16 @@ being right. What it shows *by its count* is what the driver believes, which a s
 - A swap is refused exactly when the widths differ or either text has a character that its new wheel
   lacks. Otherwise each field gets the other's request. No other request changes, and no offset or jam.
 - Swapping the same two fields twice running leaves every field with the request that it had.
-- A swap of equal texts changes nothing. Any other that's accepted counts as the board's two latest
-  changes, in the order that the fields are named.
+- A swap of equal texts changes nothing. After any other that's accepted, the two fields count as the
+  last to have changed, in the order that they're named.
 - `add_field`, `rehome`, `set_offset` and `learn_offset` leave every earlier request, and every other
   wheel, as it was. No call that's refused changes anything.
 - `set_priority` accepts exactly 0 to 9. It changes no wheel, request or other field's priority,
   doesn't count as a change, and leaves an idle board idle. No other call changes a priority.
-- `learn_offset` takes a sighting exactly when the wheel has landed and has that character. The new
-  offset explains the sighting, and is called certain exactly when all that do are equivalent.
+- `learn_offset` takes a sighting exactly when the wheel has landed and has that character. With the
+  new offset, the wheel shows that character by its count. The answer is `certain` exactly when every
+  offset that fits would show the same characters. **It trusts the count,** so a slip is learned as a
+  wrong offset, and may be called certain. `rehome` a wheel before you sight it.
 
 ## What's only tested
 - That a field moves on the very ticks that it would if the lower ones were at rest.
@@ -144,6 +151,7 @@ being right. What it shows *by its count* is what the driver believes, which a s
 - That after a swap the wheels move on the very ticks that they would after two calls of `show`.
 - How many wasted pulses make a jam, and so that a wheel with fewer recovers.
 - That ambiguous sightings close in on the true offset.
+- That calls other than `tick` don't panic, given this board's own fields and wheels.
 - When `add_field` refuses a layout, the details of each refusal, and the memory per wheel.
 
 The tests use the simulator, on examples and on generated matches, and compare priorities and swaps
