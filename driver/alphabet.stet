@@ -11,8 +11,18 @@ pub BadFlapCount is Shown {
   fn text(self) -> Text { "a wheel has 2 to {max_flaps} flaps, not {@flaps}" }
 }
 
+// What a person sees as one character is several Unicode characters, as a flag is. The first flap
+// is number 0.
+pub data CompoundCharacter { flap: Size }
+
+pub CompoundCharacter is Shown {
+  fn text(self) -> Text {
+    "flap {@flap} looks like one character, but is several Unicode characters"
+  }
+}
+
 // Takes one character for each flap, in the order that they fall. A character may be repeated.
-pub fn Alphabet.new(characters: Str) -> Alphabet fails BadFlapCount {
+pub fn Alphabet.new(characters: Str) -> Alphabet fails CompoundCharacter | BadFlapCount {
   claim succeeds == (2 <= characters.char_list().size <= 256)
   claim if succeeds { result.flaps == characters.char_list() }
 

@@ -1,0 +1,27 @@
+import splitflap { Alphabet, CompoundCharacter }
+import ./ground { Ground, digits }
+
+test "an alphabet is refused if a football, a flag or a letter is two Unicode characters" {
+  expect Alphabet.new(" \u{26BD}\u{FE0F}{digits}") fails CompoundCharacter { flap: 1 }
+  expect Alphabet.new(" \u{1F1EB}\u{1F1F7}{digits}") fails CompoundCharacter { flap: 1 }
+  expect Alphabet.new(" AE\u{301}BC") fails CompoundCharacter { flap: 2 }
+  expect Alphabet.new(" A\u{C9}BC").flaps == [' ', 'A', '\u{C9}', 'B', 'C']
+}
+
+test "that refusal gives the first such flap, even if the number of flaps is bad too" {
+  flap = each(0, 255, 256, 1000)
+  typed = "\u{C9}".repeat(flap) + "E\u{301}".repeat(each(1, 2))
+  expect Alphabet.new(typed) fails CompoundCharacter { flap: flap }
+  expect "{CompoundCharacter { flap }}"
+    == "flap {flap} looks like one character, but is several Unicode characters"
+}
+
+test "a football of one Unicode character is one flap, and text isn't converted to fit it" {
+  alphabet = " \u{26BD}{digits}"
+  expect Alphabet.new(alphabet).flaps.size == 12
+
+  var ground = Ground.new(8)
+  score = ground.add_field([alphabet])
+  expect ground.change(score, "3") == ["#####"] and ground.rig.text() == "3"
+  expect ground.board.show(score, "\u{26BD}\u{FE0F}") fails :wrong_width(1, 2)
+}
