@@ -1,5 +1,7 @@
 // The characters on a wheel's flaps, and the distances between them.
 
+import unicode
+
 // A wheel keeps each flap number in one byte.
 pub const max_flaps = 256
 
@@ -25,6 +27,9 @@ pub CompoundCharacter is Shown {
 pub fn Alphabet.new(characters: Str) -> Alphabet fails CompoundCharacter | BadFlapCount {
   claim succeeds == (2 <= characters.char_list().size <= 256)
   claim if succeeds { result.flaps == characters.char_list() }
+
+  // There's one flap for each character that a person sees.
+  claim if succeeds { result.flaps.size == unicode.grapheme_count(characters) }
 
   flaps = characters.char_list()
   if not 2 <= flaps.size <= max_flaps { fail BadFlapCount { flaps: flaps.size } }

@@ -25,3 +25,33 @@ test "a football of one Unicode character is one flap, and text isn't converted 
   expect ground.change(score, "3") == ["#####"] and ground.rig.text() == "3"
   expect ground.board.show(score, "\u{26BD}\u{FE0F}") fails :wrong_width(1, 2)
 }
+
+// A person sees each of these as one character, whichever of them stand beside it.
+table Symbol    | typed: Str {
+  blank         | " "
+  letter        | "E"
+  accented      | "\u{C9}"
+  football      | "\u{26BD}"
+  trophy        | "\u{1F3C6}"
+  syllable      | "\u{D55C}"
+  line_feed     | "\n"
+  with_accent   | "E\u{301}"
+  with_vowel    | "\u{915}\u{93F}"
+  with_prefix   | "\u{600}1"
+  with_selector | "\u{26BD}\u{FE0F}"
+  with_tone     | "\u{1F44D}\u{1F3FD}"
+  keycap        | "1\u{FE0F}\u{20E3}"
+  flag          | "\u{1F1EB}\u{1F1F7}"
+  joined        | "\u{1F469}\u{200D}\u{1F467}"
+  jamo          | "\u{1112}\u{1161}\u{11AB}"
+  crlf          | "\r\n"
+}
+
+test "an alphabet has one flap for each character that a person sees, or is refused" {
+  seen = List<Text>.filled_by(3, _ => each(Symbol.all).typed)
+  if seen.find_where(typed => typed.char_count() > 1) is some(flap) {
+    expect Alphabet.new(seen.join("")) fails CompoundCharacter { flap: flap }
+  } else {
+    expect Alphabet.new(seen.join("")).flaps.map(flap => "{flap}") == seen
+  }
+}
