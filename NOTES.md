@@ -16,11 +16,14 @@ None.
    rest.
 9. Swapping the same two fields twice running leaves each with the text that it had.
 10. A swap changes no other field's text, and no priority or offset.
+11. An alphabet that's accepted has one flap for each character that a person sees in it.
 
 ## Other rules
 **Text and offsets**
 - Text has exactly one Unicode character for each wheel. It's never padded, cut or changed in case.
 - An alphabet has at least 2 flaps, and a board at least 1 motor.
+- An alphabet is refused if any extended grapheme cluster in it is several Unicode characters. The
+  refusal gives the first such flap, from 0, even if the number of flaps is bad too.
 - A field is only for its own board. Another board's stands for this board's field of the same
   number, or panics if there's none.
 - A new wheel finds home and goes to its alphabet's first character, unless it's asked for another.

@@ -29,6 +29,12 @@ message, and a change of ends. Build and run it with `stet run demo/main.stet`.
 For real wheels, provide the `Hardware` port, whose operations are `pulse(wheel)`, `is_moving()` and
 `is_home(wheel)`. Then call `with Hardware = edit pins { board.tick() }` from your main loop.
 
+An alphabet lists a wheel's 2 to 256 flaps in the order that they fall, with one Unicode character
+for each. Flags, and some emoji and accented letters, look like one character but are several.
+`Alphabet.new` refuses those with `CompoundCharacter`, which gives the first such flap, counting
+from 0. Nothing is converted, so choose a single character for that flap, such as U+00C9 for É, and
+use the same one in your text.
+
 ## The board
 A *field* is a run of wheels that land together, such as a score or a clock. Wheels are numbered from
 0 across the board, in the order that they were added.
@@ -92,8 +98,12 @@ since it was added or rehomed, each pulse has dropped one flap, it hasn't moved 
 sensor has told the truth (driver/history.stet). What it shows *by its count* is what the driver
 believes, which a slip can make wrong.
 
-The rules about what a wheel *really* shows assume that its offset is right, and that its alphabet has
-one Unicode character for each real flap. Some emoji and accented letters are two.
+The rules about what a wheel *really* shows assume that its offset is right, and that its alphabet
+lists its real flaps.
+
+**Alphabets**
+- An alphabet that's accepted has one flap for each character that a person sees in it, as Stet's
+  `unicode` package counts them. Which flap a refusal names is only tested.
 
 **Ending on the text**
 - If you keep ticking and ask for nothing new, the board becomes idle, whatever its sensors say, so

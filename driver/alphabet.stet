@@ -25,13 +25,20 @@ pub CompoundCharacter is Shown {
 
 // Takes one character for each flap, in the order that they fall. A character may be repeated.
 pub fn Alphabet.new(characters: Str) -> Alphabet fails CompoundCharacter | BadFlapCount {
-  claim succeeds == (2 <= characters.char_list().size <= 256)
+  spec typed = characters.char_list().size
+  claim succeeds == (2 <= typed <= 256 and typed == unicode.grapheme_count(characters))
   claim if succeeds { result.flaps == characters.char_list() }
 
   // There's one flap for each character that a person sees.
   claim if succeeds { result.flaps.size == unicode.grapheme_count(characters) }
 
   flaps = characters.char_list()
+  if unicode.grapheme_count(characters) != flaps.size {
+    flap = unicode.graphemes(characters).list().find_where(seen => seen.char_count() > 1)
+      else panic("the counts can only differ if a grapheme is several characters")
+    fail CompoundCharacter { flap }
+  }
+
   if not 2 <= flaps.size <= max_flaps { fail BadFlapCount { flaps: flaps.size } }
   Alphabet { flaps }
 }
