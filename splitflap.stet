@@ -834,13 +834,14 @@ fn Board.field_of(self, wheel: Size) -> Field {
   Field { index: @spans.partition_point(span => span.end <= wheel) }
 }
 
-pub type BadSighting = not_landed | no_flap(Char)
+pub type BadSighting = not_landed | no_flap(Char) | needs_rehoming
 
 pub BadSighting is Shown {
   fn text(self) -> Text {
     match self {
       :not_landed => "the wheel hasn't landed"
       :no_flap(character) => "the wheel has no '{character}'"
+      :needs_rehoming => "the wheel may have slipped, so rehome it first"
     }
   }
 }

@@ -1,4 +1,4 @@
-import splitflap { BadOffset }
+import splitflap { BadOffset, BadSighting }
 import ./ground { Ground, digits }
 
 fn Ground.seen(self) -> Char { @rig.text().char_list()[0] }
@@ -112,4 +112,48 @@ test "a saved offset is checked and restored" {
   ground.board.set_offset(0, 9)
   ground.change(field, "3")
   expect ground.rig.text() == "3"
+}
+
+test "a missed flap isn't learned as an offset, and rehoming mends it" {
+  var ground = Ground.new(8)
+  score = ground.add_field([digits])
+  ground.change(score, "2")
+  ground.rig.miss(0, 1)
+  ground.change(score, "5")
+  expect ground.seen() == '4'
+  expect ground.board.learn_offset(0, '4') fails :needs_rehoming
+  expect "{BadSighting.needs_rehoming}" == "the wheel may have slipped, so rehome it first"
+  expect ground.board.offset(0) == 0 and ground.board.is_idle()
+  expect ground.board.learn_offset(0, 'X') fails :no_flap('X')
+
+  ground.board.rehome(0)
+  ground.run()
+  expect ground.seen() == '5'
+  expect ground.board.learn_offset(0, '5') == :certain and ground.board.offset(0) == 0
+}
+
+test "a new wheel learns an offset where it first lands, and then no other" {
+  var ground = Ground.new(8)
+  score = ground.add_field([digits], offset: 3)
+  ground.change(score, "5")
+  expect ground.seen() == '8'
+  expect ground.board.learn_offset(0, '8') == :certain and ground.board.offset(0) == 3
+  expect ground.board.learn_offset(0, each('6', 'X')) fails :not_landed
+
+  ground.run()
+  expect ground.seen() == '5' and ground.board.learn_offset(0, '5') == :certain
+  expect ground.board.learn_offset(0, '6') fails :needs_rehoming
+}
+
+test "a wheel that has been sent on from its first landing learns its offset once it's rehomed" {
+  var ground = Ground.new(8)
+  score = ground.add_field([digits], offset: 3)
+  ground.run()
+  expect ground.seen() == '3'
+  ground.change(score, "5")
+  expect ground.board.learn_offset(0, '8') fails :needs_rehoming
+
+  ground.board.rehome(0)
+  ground.run()
+  expect ground.board.learn_offset(0, '8') == :certain and ground.board.offset(0) == 3
 }
