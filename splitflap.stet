@@ -487,7 +487,7 @@ fn Board.start_flaps(edit self) {
   claim Hardware.pulse.calls.size <= old @motor_limit
   claim before Hardware.is_home(number) {
     number < old @wheels.size
-      and (old @wheels)[number].needs_reading
+      and (old @wheels)[number].needs_reading()
       and not Hardware.is_home(number) called
       and not Hardware.pulse(number) called
   }
@@ -581,7 +581,7 @@ fn Board.advance(edit self, place: Size, edit supply: Supply) -> Size {
 
   claim before Hardware.is_home(number) {
     span.first <= number < span.end
-      and (old @wheels)[number].needs_reading
+      and (old @wheels)[number].needs_reading()
       and not Hardware.is_home(number) called
       and not Hardware.pulse called
   }
@@ -626,7 +626,7 @@ fn Board.advance(edit self, place: Size, edit supply: Supply) -> Size {
   }
 
   prove @has_only_read(old self)
-  prove every number in first..end { not @wheels[number].needs_reading }
+  prove every number in first..end { not @wheels[number].needs_reading() }
   if survey.unfinished == 0 {
     @queue.remove(place)
     return place
@@ -648,12 +648,12 @@ fn Board.advance(edit self, place: Size, edit supply: Supply) -> Size {
 // Returns whether a fault came to light.
 fn Board.read_sensors(edit self, span: Span) -> Bool {
   proved require span.end <= @wheels.size
-  claim every number in span.first..span.end { not @wheels[number].needs_reading }
+  claim every number in span.first..span.end { not @wheels[number].needs_reading() }
   claim @has_same_setup(old self) and @has_noted_readings(old self, span.first, span.end)
   claim @has_same_other_fields(old self, span)
   claim before Hardware.is_home(number) {
     span.first <= number < span.end
-      and (old @wheels)[number].needs_reading
+      and (old @wheels)[number].needs_reading()
       and not Hardware.is_home(number) called
   }
 
@@ -663,7 +663,7 @@ fn Board.read_sensors(edit self, span: Span) -> Bool {
     invariant @has_noted_readings(old self, span.first, number)
 
     edit wheel = @wheels[number]
-    if wheel.needs_reading {
+    if wheel.needs_reading() {
       alphabet = @alphabets[wheel.alphabet_index]
       is_home = Hardware.is_home(number)
       proof history.reading_is_followed(wheel, @histories[number], alphabet, is_home, @patience)
@@ -681,14 +681,14 @@ fn Board.pulse_wheels(edit self, field: Size, survey: Survey, motors: Size) -> S
   spec span = old @spans[field]
   proved require survey.describes(@wheels[span.first..span.end])
   proved require motors > 0 and survey.longest_lag > 0
-  proved require every number in span.first..span.end { not @wheels[number].needs_reading }
+  proved require every number in span.first..span.end { not @wheels[number].needs_reading() }
   proved require survey.longest_lag > 1 or motors == min(survey.unfinished, @motor_limit)
   claim @has_paced(span) by {
     spec wheels = @wheels[span.first..span.end]
     if survey.longest_lag == 1 {
       prove wheels.count(each => each.is_one_flap_away()) == survey.laggards
       prove survey.laggards == survey.unfinished
-      prove wheels.count(each => each.needs_reading) == motors
+      prove wheels.count(each => each.needs_reading()) == motors
     }
   }
 
@@ -716,7 +716,8 @@ fn Board.pulse_wheels(edit self, field: Size, survey: Survey, motors: Size) -> S
     invariant @has_noted_pulses(old self, span.first, number)
     invariant ration.is_left_of(survey.ration(motors))
     invariant if survey.longest_lag == 1 {
-      @wheels[span.first..number].count(each => each.needs_reading) + ration.motors_left() == motors
+      @wheels[span.first..number].count(each => each.needs_reading()) + ration.motors_left()
+          == motors
         and ration.motors_left()
           == max(motors - (old @wheels)[span.first..number].count(each => each.lag() == 1), 0)
     } else {

@@ -74,7 +74,7 @@ pub proof fn reading_is_followed(
   is_home: Bool,
   patience: u8,
 ) {
-  require wheel.fits(alphabet), wheel.needs_reading, follows(wheel, events, alphabet.flaps.size)
+  require wheel.fits(alphabet), wheel.needs_reading(), follows(wheel, events, alphabet.flaps.size)
   claim follows(
     wheel.after_reading(alphabet, is_home, patience),
     events + [answer(is_home)],
@@ -84,7 +84,7 @@ pub proof fn reading_is_followed(
 
 pub proof fn pulse_is_followed(wheel: Wheel, events: [Event], alphabet: Alphabet) {
   require wheel.fits(alphabet),
-    not wheel.needs_reading,
+    not wheel.needs_reading(),
     wheel.lag() > 0,
     follows(wheel, events, alphabet.flaps.size)
   claim follows(wheel.after_pulse(), events + [Event.pulse], alphabet.flaps.size)

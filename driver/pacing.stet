@@ -135,9 +135,9 @@ pub spec fn Survey.describes(self, wheels: [Wheel]) -> Bool {
 // does, so do all the others that the motors allow. A wheel that needs reading is one in motion.
 pub spec fn land_together(wheels: [Wheel], motor_limit: Int) -> Bool {
   opaque
-  if any wheel in wheels { wheel.needs_reading and wheel.is_one_flap_away() } {
+  if any wheel in wheels { wheel.needs_reading() and wheel.is_one_flap_away() } {
     (every wheel in wheels { wheel.is_one_flap_away() or wheel.is_finished() })
-      and wheels.count(wheel => wheel.needs_reading)
+      and wheels.count(wheel => wheel.needs_reading())
         == min(wheels.count(wheel => wheel.is_one_flap_away()), motor_limit)
   }
 }
@@ -146,6 +146,6 @@ pub spec fn land_together(wheels: [Wheel], motor_limit: Int) -> Bool {
 pub spec fn wait_for_home(wheels: [Wheel]) -> Bool {
   opaque
   if any wheel in wheels { wheel.mode is :unread | :seeking } {
-    every wheel in wheels { not (wheel.mode is :counting and wheel.needs_reading) }
+    every wheel in wheels { not (wheel.mode is :counting and wheel.needs_reading()) }
   }
 }

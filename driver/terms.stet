@@ -38,7 +38,7 @@ spec fn Board.has_text_of(self, span: Span, other: Board, source: Span) -> Bool 
 spec fn Board.is_counted_correct(self, number: Int) -> Bool {
   wheel = @wheels[number]
   wheel.mode is :counting
-    and not wheel.needs_reading
+    and not wheel.needs_reading()
     and @counted_character(number) == @requested(number)
 }
 
@@ -163,7 +163,7 @@ spec fn Board.has_moved(self, field: Size) -> Bool {
 // The wheels that have been pulsed are the field's wheels in motion, and none has started too soon.
 spec fn Board.has_paced(self, span: Span) -> Bool {
   (every number in span.first..span.end {
-    @wheels[number].needs_reading == (Hardware.pulse(number) called)
+    @wheels[number].needs_reading() == (Hardware.pulse(number) called)
   })
     and land_together(@wheels[span.first..span.end], @motor_limit)
     and wait_for_home(@wheels[span.first..span.end])
@@ -181,8 +181,8 @@ spec fn Board.as_read(self, number: Size, exchange: Exchange) -> Wheel {
 spec fn Board.has_noted(self, earlier: Board, number: Size, exchange: Exchange) -> Bool {
   opaque
   as_read = earlier.as_read(number, exchange)
-  (not exchange.was_read or earlier.wheels[number].needs_reading)
-    and (not exchange.was_pulsed or (as_read.lag() > 0 and not as_read.needs_reading))
+  (not exchange.was_read or earlier.wheels[number].needs_reading())
+    and (not exchange.was_pulsed or (as_read.lag() > 0 and not as_read.needs_reading()))
     and identical(
       @wheels[number],
       if exchange.was_pulsed { as_read.after_pulse() } else { as_read },
@@ -194,7 +194,7 @@ spec fn Board.has_noted(self, earlier: Board, number: Size, exchange: Exchange) 
 spec fn Board.has_noted_readings(self, earlier: Board, first: Size, end: Size) -> Bool {
   (every number: Size {
     (Hardware.is_home(number) called)
-      == (first <= number < end and earlier.wheels[number].needs_reading)
+      == (first <= number < end and earlier.wheels[number].needs_reading())
   })
     and every number in 0..@wheels.size {
       identical(@wheels[number], earlier.as_read(number, exchange_with(number)))
@@ -205,7 +205,7 @@ spec fn Board.has_noted_readings(self, earlier: Board, first: Size, end: Size) -
 // Some of the wheels that needed it have been read, and nothing else has happened to any.
 spec fn Board.has_only_read(self, earlier: Board) -> Bool {
   every number in 0..@wheels.size {
-    (not Hardware.is_home(number) called or earlier.wheels[number].needs_reading)
+    (not Hardware.is_home(number) called or earlier.wheels[number].needs_reading())
       and identical(@wheels[number], earlier.as_read(number, exchange_with(number)))
       and @histories[number] == exchange_with(number).with_reading(earlier.histories[number])
   }

@@ -22,11 +22,15 @@ pub type Wheel {
   // The pulses that have gone wrong since the last whole lap. Too many mean a jam.
   strikes: u8 = 0,
   pub readonly mode: Mode = :unread,
-  // Whether the sensor has to be read before the fields above are up to date.
-  pub readonly needs_reading: Bool = true,
+  flags: u8 = reading_flag,
 }
 
+const reading_flag: u8 = 1
+
 pub fn Wheel.new(alphabet_index: u8) -> Wheel { Wheel { alphabet_index } }
+
+// Whether the sensor has to be read before the wheel's fields are up to date.
+pub fn Wheel.needs_reading(self) -> Bool { (@flags & reading_flag) != 0 }
 
 fn Wheel.is_in_range(self, alphabet: Alphabet) -> Bool {
   @offset < alphabet.flaps.size and @count < alphabet.flaps.size and @target < alphabet.flaps.size
@@ -35,7 +39,9 @@ fn Wheel.is_in_range(self, alphabet: Alphabet) -> Bool {
 // Returns the flap that's showing, if the count is right.
 pub fn Wheel.flap(self, alphabet: Alphabet) -> u8 { alphabet.after(@offset, @count) }
 
-pub fn Wheel.has_landed(self) -> Bool { @mode is :counting and @to_go == 0 and not @needs_reading }
+pub fn Wheel.has_landed(self) -> Bool {
+  @mode is :counting and @to_go == 0 and not @needs_reading()
+}
 
 // A wheel that hasn't found home could need any number of pulses, so it ranks behind every wheel
 // that has.
@@ -78,11 +84,11 @@ pub fn Wheel.offset_to_explain(self, alphabet: Alphabet, seen: u8) -> u8 {
 pub fn Wheel.forget_position(edit self) {
   @mode = :unread
   @strikes = 0
-  @needs_reading = true
+  @flags |= reading_flag
 }
 
 // A pulse isn't counted until the sensor has had its say.
-pub fn Wheel.note_pulse(edit self) { @needs_reading = true }
+pub fn Wheel.note_pulse(edit self) { @flags |= reading_flag }
 
 // Takes the first reading, or the one after a pulse. A wheel survives `patience` strikes.
 // Returns whether the reading has contradicted the count, with a home that's early or overdue.
@@ -94,7 +100,7 @@ pub fn Wheel.note_reading(
 ) -> ignorable Bool {
   require @is_in_range(alphabet)
   claim if (old self).fits(alphabet) { @fits(alphabet) }
-  claim @has_same_setup(old self) and not @needs_reading
+  claim @has_same_setup(old self) and not @needs_reading()
 
   // A pulse that the sensor agrees with brings the wheel one flap nearer.
   spec was_home_due = old @count == alphabet.flaps.size - 1
@@ -110,20 +116,20 @@ pub fn Wheel.note_reading(
   claim if is_home { @count == 0 and @mode is :counting | :jammed }
 
   // Whatever the sensor says, the wheel is nearer to landing or to being called jammed.
-  claim if old @needs_reading and (old self).fits(alphabet) {
+  claim if old @needs_reading() and (old self).fits(alphabet) {
     @work_left(alphabet.flaps.size) < (old self).work_left(alphabet.flaps.size)
   }
 
   // A true reading keeps the count true, and never makes a wheel that's in step look jammed.
   claim every past_home in 0..alphabet.flaps.size {
-    if old @needs_reading
+    if old @needs_reading()
         and is_home == (past_home == 0)
         and (old self).is_in_step(alphabet.flaps.size, past_home) {
       @is_in_step(alphabet.flaps.size, past_home)
     }
   }
 
-  @needs_reading = false
+  @flags &= ~reading_flag
   is_home_due = @count == alphabet.flaps.size - 1
 
   if @mode is :unread {
@@ -181,7 +187,7 @@ pub spec fn Wheel.fits(self, alphabet: Alphabet) -> Bool {
 }
 
 spec fn Wheel.is_consistent(self) -> Bool {
-  if @needs_reading { @mode is not :jammed } else { @mode is not :unread }
+  if @needs_reading() { @mode is not :jammed } else { @mode is not :unread }
 }
 
 pub spec fn Wheel.has_same_setup(self, other: Wheel) -> Bool {
@@ -193,13 +199,13 @@ pub spec fn Wheel.has_same_position(self, other: Wheel) -> Bool {
   @mode == other.mode
     and @count == other.count
     and @strikes == other.strikes
-    and @needs_reading == other.needs_reading
+    and @needs_reading() == other.needs_reading()
 }
 
 // Nothing is known of where the wheel stands, and nothing counts against it.
-pub spec fn Wheel.is_fresh(self) -> Bool { @mode is :unread and @needs_reading and @strikes == 0 }
+pub spec fn Wheel.is_fresh(self) -> Bool { @mode is :unread and @needs_reading() and @strikes == 0 }
 
-pub spec fn Wheel.has_unchecked_flap(self) -> Bool { @needs_reading and @mode is not :unread }
+pub spec fn Wheel.has_unchecked_flap(self) -> Bool { @needs_reading() and @mode is not :unread }
 
 pub spec fn Wheel.counted_flap(self, lap: Int) -> Int {
   ahead = Int(@offset) + @count
@@ -209,7 +215,7 @@ pub spec fn Wheel.counted_flap(self, lap: Int) -> Int {
 pub spec fn Wheel.is_one_flap_away(self) -> Bool { @mode is :counting and @to_go == 1 }
 
 pub spec fn Wheel.is_finished(self) -> Bool {
-  not @needs_reading and (@mode is :jammed or (@mode is :counting and @to_go == 0))
+  not @needs_reading() and (@mode is :jammed or (@mode is :counting and @to_go == 0))
 }
 
 // A claim can't call a method that edits, so these two stand for `note_reading` and `note_pulse`.
@@ -222,13 +228,13 @@ pub fn Wheel.after_reading(self, alphabet: Alphabet, is_home: Bool, patience: u8
   wheel
 }
 
-pub spec fn Wheel.after_pulse(self) -> Wheel { Wheel { ..self, needs_reading: true } }
+pub spec fn Wheel.after_pulse(self) -> Wheel { Wheel { ..self, flags: @flags | reading_flag } }
 
 // What the driver believes is true of a wheel that really stands `past_home` flaps past home, or
 // will once its motor stops.
 pub spec fn Wheel.is_in_step(self, lap: Int, past_home: Int) -> Bool {
   // This is where the wheel stood when its count was taken.
-  counted = if @needs_reading {
+  counted = if @needs_reading() {
     if past_home == 0 { lap - 1 } else { past_home - 1 }
   } else {
     past_home
@@ -253,12 +259,12 @@ pub spec fn Wheel.work_left(self, lap: Int) -> Int {
   // A wheel never goes back to an earlier stage, and each has fewer than 256 * 256 steps.
   (stage, steps) = match @mode {
     :unread => (4, 0)
-    :counting if @needs_reading and @to_go == 0 => (4, 0)
+    :counting if @needs_reading() and @to_go == 0 => (4, 0)
     :counting if @count + @to_go >= lap => (3, Int(@to_go))
     :seeking => (2, 255 - @count + strikes_left)
     :counting => (1, 256 * strikes_left + @to_go)
     :jammed => (0, 0)
   }
 
-  2 * (256 * 256 * stage + steps) + Int(not @needs_reading)
+  2 * (256 * 256 * stage + steps) + Int(not @needs_reading())
 }
