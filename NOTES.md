@@ -1,7 +1,10 @@
 # Notes
 
 ## Open questions
-None.
+- Should there be a way to sight a wheel beyond a character's first flap from home? A rehomed wheel
+  stops there, so if every character has a duplicate, a wrong offset can hide. With the flaps
+  "abcabcb" and a true offset of 3, "c" and then "a" shows b. That sighting is refused, and once it's
+  rehomed the wheel shows a. For now README.md says to use `set_offset`.
 
 ## Rules that must always hold
 1. Once requests stop, every healthy wheel of every priority ends on its latest character.
@@ -31,6 +34,9 @@ None.
 - An offset is the flap that shows at home, and is learned from what a person or a camera sees.
 - A sighting that fits several offsets is reported as ambiguous, and the nearest one forward is used
   until another sighting contradicts it.
+- Once a landed wheel is given a different character or offset, by any call, a sighting that would
+  change its offset is refused until it's rehomed. That holds even if the change is undone before a
+  tick. The refusals for a wheel that hasn't landed, and for a character that it lacks, come first.
 
 **Swaps**
 - A swap asks each of two fields for the other's latest text, landed or not. A field that was never

@@ -57,6 +57,19 @@ A *field* is a run of wheels that land together, such as a score or a clock. Whe
 character and counts as landed. To check a board, `rehome` its wheels during a break in play. That
 doesn't catch a sensor that's stuck on while its wheel is asked for the character at home.
 
+## Offsets
+To learn a wheel's offset, ask for a character, `rehome` the wheel, let it land, and pass the
+character that you see to `learn_offset`. A new wheel needs no rehoming where it first lands. If the
+answer is `ambiguous`, do it again with a character that has no duplicate.
+
+Once a landed wheel is given a different character or offset, a sighting that would change its offset
+fails with `needs_rehoming` until it's rehomed. A sighting of the requested character is still taken.
+
+- **A slip that comes after rehoming can still be learned,** and called certain. So can a false home.
+  To mend that, rehome the wheel and sight it again.
+- If every character has a duplicate, a wrong offset may look right after each rehoming, and only show
+  later. Use `set_offset` for such a wheel.
+
 ## Priorities
 After `board.set_priority(score, 1)`, the score gets motors before any field of priority 0, from the
 next tick. Fields of equal priority go in the order of their latest changes.
@@ -148,10 +161,12 @@ lists its real flaps.
   wheel, as it was. No call that's refused changes anything.
 - `set_priority` accepts exactly 0 to 9. It changes no wheel, request or other field's priority,
   doesn't count as a change, and leaves an idle board idle. No other call changes a priority.
-- `learn_offset` takes a sighting exactly when the wheel has landed and has that character. With the
-  new offset, the wheel shows that character by its count. The answer is `certain` exactly when every
-  offset that fits would show the same characters. **It trusts the count,** so a slip is learned as a
-  wrong offset, and may be called certain. `rehome` a wheel before you sight it.
+- A wheel has *moved on* exactly when it has been given a different character or offset while landed,
+  since it was added or rehomed. No sighting of such a wheel changes anything.
+- `learn_offset` takes a sighting exactly when the wheel has landed and has that character, and either
+  hasn't moved on or was asked for that character. With the new offset, the wheel shows that character
+  by its count. The answer is `certain` exactly when every offset that fits would show the same
+  characters.
 
 ## What's only tested
 - That a field moves on the very ticks that it would if the lower ones were at rest.

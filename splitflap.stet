@@ -103,6 +103,16 @@ pub type Board {
     }
   }
 
+  // Any call that changes a landed wheel makes it one that has moved on, until it's rehomed.
+  claim every pub method except [rehome] {
+    every number, was in old @wheels {
+      is_changed =
+        @requested(number) != (old self).requested(number) or @wheels[number].offset != was.offset
+      @wheels[number].has_moved_on()
+        == (was.has_moved_on() or (is_changed and (old self).is_counted_correct(number)))
+    }
+  }
+
 // A wheel names its alphabet in one byte.
 const max_alphabets = 256
 
@@ -274,7 +284,10 @@ fn Board.aim(edit self, field: Field, targets: [u8]) {
   claim @has_same_wheels_but_for_text(old self)
   claim every number, wheel in @wheels {
     if span.first <= number < span.end {
+      was = (old @wheels)[number]
       wheel.target == targets[number - span.first]
+        and wheel.has_moved_on()
+          == (was.has_moved_on() or (was.has_landed() and wheel.target != was.target))
     } else {
       @has_same_wheel(old self, number)
     }
@@ -314,6 +327,7 @@ fn Board.aim(edit self, field: Field, targets: [u8]) {
     }
   }
 
+  prove is_changed == not is_same_text
   if is_changed { @queue.note_change(field.index) }
 }
 
@@ -851,14 +865,18 @@ pub BadSighting is Shown {
 pub type Calibration = certain | ambiguous
 
 // Learns a landed wheel's offset from the character that it really shows, and sends it on to the
-// one that was asked for. If that's ambiguous, show another character and report again. If
-// every character has a duplicate, it may never be certain.
+// one that was asked for. If that's ambiguous, ask for another character, rehome the wheel and
+// report again. If every character has a duplicate, it may never be certain.
 //
-// A flap that was missed since home would be learned as part of the offset, so `rehome` a wheel
-// that used to be right before you resort to this.
+// A flap that was missed since home would be learned as part of the offset. So once a landed wheel
+// is given a different character or offset, no sighting changes its offset until it's rehomed.
 pub fn Board.learn_offset(edit self, wheel: Size, seen: Char) -> Calibration fails BadSighting {
   require wheel < @wheels.size
-  claim succeeds == ((old self).is_counted_correct(wheel) and (old self).flaps_of(wheel).has(seen))
+  claim succeeds
+    == ((old self).is_counted_correct(wheel)
+      and (old self).flaps_of(wheel).has(seen)
+      and (seen == (old self).requested(wheel) or not (old @wheels)[wheel].has_moved_on()))
+  claim if (old @wheels)[wheel].has_moved_on() { identical(self, old self) }
   claim if fails { identical(self, old self) }
   claim @changes_only(old self, wheel) and @has_same_position(old self, wheel)
 
@@ -877,8 +895,11 @@ pub fn Board.learn_offset(edit self, wheel: Size, seen: Char) -> Calibration fai
   if not @wheels[wheel].has_landed() { fail :not_landed }
   alphabet = @alphabet_of(wheel)
   flap = alphabet.find(seen) else fail :no_flap(seen)
+  offset = @wheels[wheel].offset_to_explain(alphabet, flap)
+  if offset != @offset(wheel) and @wheels[wheel].has_moved_on() { fail :needs_rehoming }
+
   is_certain = alphabet.is_landmark(flap)
-  @change_offset(wheel, @wheels[wheel].offset_to_explain(alphabet, flap))
+  @change_offset(wheel, offset)
   if is_certain { :certain } else { :ambiguous }
 }
 

@@ -99,7 +99,7 @@ spec fn Board.has_same_other_fields(self, earlier: Board, changed: Span) -> Bool
   }
 }
 
-// Every wheel has the same alphabet, offset and request on both boards.
+// Every wheel has the same alphabet, offset, request and `has_moved_on` on both boards.
 internal spec fn Board.has_same_setup(self, other: Board) -> Bool {
   identical(@alphabets, other.alphabets)
     and @wheels.size == other.wheels.size

@@ -22,15 +22,21 @@ pub type Wheel {
   // The pulses that have gone wrong since the last whole lap. Too many mean a jam.
   strikes: u8 = 0,
   pub readonly mode: Mode = :unread,
+  // One bit is for `needs_reading`, and one for `has_moved_on`.
   flags: u8 = reading_flag,
 }
 
 const reading_flag: u8 = 1
+const moved_on_flag: u8 = 2
 
 pub fn Wheel.new(alphabet_index: u8) -> Wheel { Wheel { alphabet_index } }
 
 // Whether the sensor has to be read before the wheel's fields are up to date.
 pub fn Wheel.needs_reading(self) -> Bool { (@flags & reading_flag) != 0 }
+
+// Whether it has been given a different character or offset while landed, since it was added or
+// rehomed.
+pub fn Wheel.has_moved_on(self) -> Bool { (@flags & moved_on_flag) != 0 }
 
 fn Wheel.is_in_range(self, alphabet: Alphabet) -> Bool {
   @offset < alphabet.flaps.size and @count < alphabet.flaps.size and @target < alphabet.flaps.size
@@ -60,6 +66,7 @@ pub fn Wheel.aim(edit self, alphabet: Alphabet, target: u8) {
   require @is_in_range(alphabet), target < alphabet.flaps.size
   claim if @is_consistent() { @fits(alphabet) }
 
+  if target != @target and @has_landed() { @flags |= moved_on_flag }
   @target = target
   @to_go = alphabet.distance(@flap(alphabet), target)
 }
@@ -67,6 +74,7 @@ pub fn Wheel.aim(edit self, alphabet: Alphabet, target: u8) {
 pub fn Wheel.set_offset(edit self, alphabet: Alphabet, offset: u8) {
   require @is_in_range(alphabet), offset < alphabet.flaps.size
 
+  if offset != @offset and @has_landed() { @flags |= moved_on_flag }
   @offset = offset
   @aim(alphabet, @target)
 }
@@ -84,7 +92,7 @@ pub fn Wheel.offset_to_explain(self, alphabet: Alphabet, seen: u8) -> u8 {
 pub fn Wheel.forget_position(edit self) {
   @mode = :unread
   @strikes = 0
-  @flags |= reading_flag
+  @flags = reading_flag
 }
 
 // A pulse isn't counted until the sensor has had its say.
@@ -191,7 +199,10 @@ spec fn Wheel.is_consistent(self) -> Bool {
 }
 
 pub spec fn Wheel.has_same_setup(self, other: Wheel) -> Bool {
-  @alphabet_index == other.alphabet_index and @offset == other.offset and @target == other.target
+  @alphabet_index == other.alphabet_index
+    and @offset == other.offset
+    and @target == other.target
+    and @has_moved_on() == other.has_moved_on()
 }
 
 // The sensor has told both of them the same.
@@ -203,7 +214,9 @@ pub spec fn Wheel.has_same_position(self, other: Wheel) -> Bool {
 }
 
 // Nothing is known of where the wheel stands, and nothing counts against it.
-pub spec fn Wheel.is_fresh(self) -> Bool { @mode is :unread and @needs_reading() and @strikes == 0 }
+pub spec fn Wheel.is_fresh(self) -> Bool {
+  @mode is :unread and @needs_reading() and @strikes == 0 and not @has_moved_on()
+}
 
 pub spec fn Wheel.has_unchecked_flap(self) -> Bool { @needs_reading() and @mode is not :unread }
 

@@ -1,4 +1,4 @@
-import splitflap { BadOffset, BadSighting }
+import splitflap { BadOffset, BadSighting, Field }
 import ./ground { Ground, digits }
 
 fn Ground.seen(self) -> Char { @rig.text().char_list()[0] }
@@ -21,22 +21,53 @@ test "a duplicate is ambiguous, until a unique character is seen" {
   expect ground.board.learn_offset(0, ' ') == :ambiguous
   expect ground.run() == [""]
 
+  ground.board.rehome(0)
   ground.change(field, "A")
   expect ground.seen() == 'C' and ground.board.learn_offset(0, 'C') == :certain
   ground.run()
   expect ground.rig.text() == "A" and ground.board.offset(0) == 3
 }
 
+// Sends a wheel to each character in turn, and lets it land only on the last.
+fn Ground.pass_through(edit self, field: Field, route: Str) {
+  for character in route.chars {
+    @board.show(field, "{character}")
+    var trial = copy self
+    @step(trial.run()[0].size)
+  }
+
+  @run()
+}
+
 test "sightings close in on the offset, even if every character has a duplicate" {
   var ground = Ground.new(1)
   offset = each(0..7)
   field = ground.add_field(["abcabcb"], offset: offset)
-  for character in "abcb".repeat(7).chars {
-    ground.change(field, "{character}")
+  route = "abcb".repeat(7)
+  for end in 1..=route.size {
+    ground.board.rehome(0)
+    ground.pass_through(field, route[..end])
     expect ground.board.learn_offset(0, ground.seen()) == :ambiguous
   }
 
   expect ground.board.offset(0) == offset
+}
+
+test "an offset that's right for each character's first flap from home has to be set by hand" {
+  var ground = Ground.new(1)
+  field = ground.add_field(["abcabcb"], offset: 3)
+  ground.change(field, "c")
+  ground.change(field, "a")
+  expect ground.seen() == 'b'
+  expect ground.board.learn_offset(0, 'b') fails :needs_rehoming
+  ground.board.rehome(0)
+  ground.run()
+  expect ground.seen() == 'a' and ground.board.learn_offset(0, 'a') == :ambiguous
+
+  ground.board.set_offset(0, 3)
+  ground.change(field, "c")
+  ground.change(field, "a")
+  expect ground.seen() == 'a'
 }
 
 type Letter = a | b | c
