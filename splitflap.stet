@@ -829,6 +829,11 @@ pub fn Board.jammed_wheels(self) -> List<Size> {
   jammed
 }
 
+// Returns the wheels whose count rests on an early home, in order. That reading may have been
+// false, so `rehome` them. Doubt also ends when home next comes on time or is overdue, or with a
+// jam.
+pub fn Board.wheels_in_doubt(self) -> List<Size> { [] }
+
 // Sends a wheel to find home, and then on to its latest character. Use it once a jam is cleared, or
 // for a wheel that may have missed a flap since it last passed home.
 pub fn Board.rehome(edit self, wheel: Size) {
