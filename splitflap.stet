@@ -832,7 +832,24 @@ pub fn Board.jammed_wheels(self) -> List<Size> {
 // Returns the wheels whose count rests on an early home, in order. That reading may have been
 // false, so `rehome` them. Doubt also ends when home next comes on time or is overdue, or with a
 // jam.
-pub fn Board.wheels_in_doubt(self) -> List<Size> { [] }
+pub fn Board.wheels_in_doubt(self) -> List<Size> {
+  claim every number, wheel in @wheels {
+    result.has(number)
+      == (wheel.mode is not :jammed
+        and history.has_early_home(@histories[number], @flaps_of(number).size))
+  }
+
+  claim every place, number in result {
+    number < @wheels.size and every earlier in 0..place { result[earlier] < number }
+  }
+
+  // A healthy wheel is never in doubt.
+  claim every number in result {
+    every start in 0..@flaps_of(number).size { @real_character(number, 0, start) is none }
+  }
+
+  []
+}
 
 // Sends a wheel to find home, and then on to its latest character. Use it once a jam is cleared, or
 // for a wheel that may have missed a flap since it last passed home.

@@ -35,6 +35,26 @@ pub proof fn a_working_wheel_is_healthy(events: [Event], lap: Size, since: Size,
   }
 }
 
+// The sensor last said home less than a lap after it had said so before, and home hasn't come due
+// since.
+pub spec fn has_early_home(events: [Event], lap: Int) -> Bool {
+  last = events.last() else return false
+  earlier = events[..events.size - 1]
+  is_within_lap = pulses_since_home(earlier) is some(pulses) and pulses < lap
+  match last {
+    :pulse => has_early_home(earlier, lap)
+    :home => is_within_lap
+    :away => is_within_lap and has_early_home(earlier, lap)
+  }
+}
+
+// Returns none if the sensor has never said home.
+spec fn pulses_since_home(events: [Event]) -> Int? {
+  last = try events.last()
+  if last is :home { return 0 }
+  (try pulses_since_home(events[..events.size - 1])) + Int(last is :pulse)
+}
+
 pub spec fn answer(is_home: Bool) -> Event {
   if is_home { :home } else { :away }
 }
