@@ -20,6 +20,9 @@
 9. Swapping the same two fields twice running leaves each with the text that it had.
 10. A swap changes no other field's text, and no priority or offset.
 11. An alphabet that's accepted has one flap for each character that a person sees in it.
+12. A wheel that lands after an early home is listed as in doubt, unless its home has come due or it
+    has been rehomed since.
+13. A healthy wheel is never in doubt.
 
 ## Other rules
 **Text and offsets**
@@ -87,6 +90,8 @@
   (8 by default) pulses beyond that lap, or more than that many early homes with no whole lap between
   them. The lap includes the pulse that should have reached home. Failing to leave home counts as an
   early home, and a stuck sensor counts as a jam.
+- A wheel is in doubt from the tick that reads an early home, until its home next comes on time or is
+  overdue, or it's rehomed or jammed. A home that's found while looking for it is never early.
 - A jammed wheel still accepts requests, and goes to the latest when it's rehomed, with all of its
   patience back.
 - Rehoming doesn't force a lap. So a sensor that's stuck on passes it if the wheel's character is at

@@ -49,13 +49,28 @@ A *field* is a run of wheels that land together, such as a score or a clock. Whe
 | `is_idle()`, `has_landed(field)` | Say whether the board has finished, or a field is in place. |
 | `wheels_of(field)`, `status(wheel)` | Give a field's wheel numbers, and say if one is pending, landed or jammed. |
 | `jammed_wheels()` | Lists the wheels that have been switched off. |
-| `rehome(wheel)` | Clears a jam, finds home, and goes on to the latest character. |
+| `wheels_in_doubt()` | Lists the wheels that are counting from an early home, in order. |
+| `rehome(wheel)` | Clears a jam or a doubt, finds home, and goes on to the latest character. |
 | `learn_offset(wheel, seen)` | Works out which flap is at home, from the character that you see. |
 | `offset(wheel)`, `set_offset(wheel, n)` | Let you save an offset, and restore it after a restart. |
 
 **A slip or a jam can only be sensed at home.** Until home is next due, that wheel shows the wrong
 character and counts as landed. To check a board, `rehome` its wheels during a break in play. That
 doesn't catch a sensor that's stuck on while its wheel is asked for the character at home.
+
+## Wheels in doubt
+A wheel is *in doubt* from the tick that its sensor says home too early, which includes failing to
+leave home. **An early home may be true or false, and the driver can't tell which.** It counts on from
+there. So if the wheel really was at home it ends right, and if the sensor was wrong it can land on
+the wrong character.
+
+**`rehome` each wheel in `wheels_in_doubt()`,** once the board is idle and before you sight that wheel.
+If one keeps coming back, have it and its sensor looked at. Don't rehome them after every tick, since
+that gives back their patience, and a wheel that's stuck at home would never be reported as jammed.
+
+Doubt ends when the wheel's home next comes on time or is overdue, or when it's rehomed or jammed.
+Requests and offsets don't end it. It changes no movement, no other report and no sighting. A false
+home that comes while a wheel is looking for home isn't early, and so isn't noticed.
 
 ## Offsets
 To learn a wheel's offset, ask for a character, `rehome` the wheel, let it land, and pass the
@@ -123,7 +138,9 @@ lists its real flaps.
   long as its motors stop. The proved limit on the number of ticks is far too loose to be of use.
 - Each healthy wheel then really shows its latest character, wherever it started and whatever the
   other wheels did. Every other wheel is reported as jammed, or is correct by its count.
-- A healthy wheel is never reported as jammed.
+- A healthy wheel is never reported as jammed, or as in doubt.
+- `wheels_in_doubt` lists, in order, exactly the wheels whose sensor last said home less than a lap
+  after it had said so before, unless they've since come due at home, been rehomed or jammed.
 - Once a wheel's sensor has disagreed with its count, it doesn't land until it has sensed home. So
   one whose home is overdue, and never comes, is reported as jammed by the time the board is idle.
 - A wheel that slipped is really correct when it lands, if the driver has since sensed it at home and

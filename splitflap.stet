@@ -848,7 +848,12 @@ pub fn Board.wheels_in_doubt(self) -> List<Size> {
     every start in 0..@flaps_of(number).size { @real_character(number, 0, start) is none }
   }
 
-  []
+  var in_doubt = List<Size>()
+  for number, wheel in @wheels {
+    if wheel.is_in_doubt() { in_doubt.push(number) }
+  }
+
+  in_doubt
 }
 
 // Sends a wheel to find home, and then on to its latest character. Use it once a jam is cleared, or

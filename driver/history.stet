@@ -70,7 +70,7 @@ pub spec fn follows(wheel: Wheel, events: [Event], lap: Int) -> Bool {
   opaque
   from_any_start = every start in 0..lap {
     if healthy_position(events, lap, 0, start) is some(past_home) {
-      wheel.is_in_step(lap, past_home)
+      wheel.is_in_step(lap, past_home) and not wheel.is_in_doubt()
     }
   }
 
@@ -84,7 +84,23 @@ pub spec fn follows(wheel: Wheel, events: [Event], lap: Int) -> Bool {
     event is :home and healthy_position(events, lap, since, 0) is not none
   }
 
-  from_any_start and from_any_home and (wheel.mode is not :counting or sensor_agrees)
+  from_any_start
+    and from_any_home
+    and (wheel.mode is not :counting or sensor_agrees)
+    and follows_sensor(wheel, events, lap)
+}
+
+// Healthy or not, a wheel counts the pulses since its sensor last said home, and knows whether that
+// was early.
+spec fn follows_sensor(wheel: Wheel, events: [Event], lap: Int) -> Bool {
+  pulses = pulses_since_home(events)
+  match wheel.mode {
+    :unread => events.is_empty() and wheel.is_fresh()
+    :seeking => (pulses else lap) >= lap and not has_early_home(events, lap)
+    :counting => pulses == Int(wheel.count) + Int(wheel.needs_reading())
+      and wheel.is_in_doubt() == has_early_home(events, lap)
+    :jammed => true
+  }
 }
 
 pub proof fn reading_is_followed(

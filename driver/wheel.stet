@@ -49,6 +49,9 @@ pub fn Wheel.has_landed(self) -> Bool {
   @mode is :counting and @to_go == 0 and not @needs_reading()
 }
 
+// While a wheel is counting, its only strikes are early homes since its last whole lap.
+pub fn Wheel.is_in_doubt(self) -> Bool { @mode is :counting and @strikes > 0 }
+
 // A wheel that hasn't found home could need any number of pulses, so it ranks behind every wheel
 // that has.
 pub const unknown_lag = max_flaps
