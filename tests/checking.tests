@@ -20,3 +20,27 @@ test "the check finds stuck wheels and stuck sensors on a board that's mostly ze
   ground.run()
   expect ground.board.jammed_wheels() == [0, 1, 2, 3]
 }
+
+type Fault = stuck_fast | stuck_on | stuck_off
+
+test "the check finds just the faulty wheel, whatever its flap, request and offset" {
+  flaps = "abac"
+  var ground = Ground.with_patience(each(0, 8))
+  score = ground.add_field([flaps; 2], offset: each(0..4))
+  (offset, request, slips) = (each(0..4), each("aa", "bb", "cc"), each(0..4))
+  for wheel in 0..2 { ground.board.set_offset(wheel, offset) }
+  ground.change(score, request)
+  for _ in 0..slips {
+    for wheel in 0..2 { ground.rig.nudge(wheel) }
+  }
+
+  match each(Fault.all) {
+    :stuck_fast => ground.rig.jam(0)
+    :stuck_on => ground.rig.set_sensor(0, :stuck_on)
+    :stuck_off => ground.rig.set_sensor(0, :stuck_off)
+  }
+
+  start_check(edit ground.board, score, List.filled(2, Alphabet.new(flaps)))
+  ground.run()
+  expect ground.board.jammed_wheels() == [0]
+}
