@@ -55,8 +55,40 @@ A *field* is a run of wheels that land together, such as a score or a clock. Whe
 | `offset(wheel)`, `set_offset(wheel, n)` | Let you save an offset, and restore it after a restart. |
 
 **A slip or a jam can only be sensed at home.** Until home is next due, that wheel shows the wrong
-character and counts as landed. To check a board, `rehome` its wheels during a break in play. That
-doesn't catch a sensor that's stuck on while its wheel is asked for the character at home.
+character and counts as landed.
+
+## Checking a board
+Rehoming alone isn't a check, since a wheel that seems to be at home on its character doesn't move.
+Before a match, or in a break:
+
+1. `rehome` every wheel.
+2. Ask each for any character but the one that it has at home, which is on flap `offset(wheel)`.
+3. Tick until the board is idle, with no other requests.
+4. Read `jammed_wheels()`, and then show your own text again.
+
+This does the first two steps for one field:
+
+```stet
+fn start_check(edit board: Board, field: Field, alphabets: [Alphabet]) {
+  var text = ""
+  for position, wheel in board.wheels_of(field) {
+    flaps = alphabets[position].flaps
+    at_home = flaps[board.offset(wheel)]
+    text.push_char(flaps.first_where(character => character != at_home) else at_home)
+    board.rehome(wheel)
+  }
+
+  board.show(field, text)
+}
+```
+
+The check finds each wheel that's stuck fast, and each sensor that's stuck on or off, wherever the
+wheels stand and even if their offsets are wrong. It has these limits:
+- A wheel with the same character on every flap can't be asked to leave home. It passes if it's stuck
+  there, or if its sensor is stuck on.
+- It only shows that a wheel can reach home and leave it. One that sticks later, only at times or only
+  on a flap that the check doesn't cross may pass.
+- It doesn't say whether the wheel or its sensor is at fault, or whether an offset is wrong.
 
 ## Wheels in doubt
 A wheel is *in doubt* from the tick that its sensor says home too early, which includes failing to
@@ -143,6 +175,8 @@ lists its real flaps.
   after it had said so before, unless they've since come due at home, been rehomed or jammed.
 - Once a wheel's sensor has disagreed with its count, it doesn't land until it has sensed home. So
   one whose home is overdue, and never comes, is reported as jammed by the time the board is idle.
+- A wheel lands on a character other than its home one only if its sensor has said both home and not
+  home since it was added or rehomed. So the check reports any such wheel whose sensor never changes.
 - A wheel that slipped is really correct when it lands, if the driver has since sensed it at home and
   it has been healthy from then on. A wheel at rest isn't sensed, even if it's knocked onto home.
 - `status` and `has_landed` say landed exactly when a wheel has found home, has had its last flap

@@ -784,6 +784,12 @@ pub fn Board.status(self, wheel: Size) -> Status {
     }
   }
 
+  // A stuck wheel or sensor always reads the same, so it can't land on a character away from home.
+  // README.md's check of a board relies on this.
+  claim if result is :landed and @requested(wheel) != @flaps_of(wheel)[@offset(wheel)] {
+    @histories[wheel].has(:home) and @histories[wheel].has(:away)
+  }
+
   // Whatever went wrong before, a landed wheel is correct if it's been healthy since it was home.
   claim every since, event in @histories[wheel] {
     if result is :landed and event is :home and @real_character(wheel, since, 0) is some(shown) {

@@ -98,6 +98,7 @@ spec fn follows_sensor(wheel: Wheel, events: [Event], lap: Int) -> Bool {
     :unread => events.is_empty() and wheel.is_fresh()
     :seeking => (pulses else lap) >= lap and not has_early_home(events, lap)
     :counting => pulses == Int(wheel.count) + Int(wheel.needs_reading())
+      and (wheel.count == 0 or events.has(:away))
       and wheel.is_in_doubt() == has_early_home(events, lap)
     :jammed => true
   }

@@ -4,8 +4,16 @@ import splitflap { Alphabet, Board, Field }
 import ./ground { Ground, digits }
 
 // Keep this the same as in README.md.
-fn start_check(edit board: Board, field: Field, _alphabets: [Alphabet]) {
-  for wheel in board.wheels_of(field) { board.rehome(wheel) }
+fn start_check(edit board: Board, field: Field, alphabets: [Alphabet]) {
+  var text = ""
+  for position, wheel in board.wheels_of(field) {
+    flaps = alphabets[position].flaps
+    at_home = flaps[board.offset(wheel)]
+    text.push_char(flaps.first_where(character => character != at_home) else at_home)
+    board.rehome(wheel)
+  }
+
+  board.show(field, text)
 }
 
 test "the check finds stuck wheels and stuck sensors on a board that's mostly zeros" {
@@ -43,4 +51,12 @@ test "the check finds just the faulty wheel, whatever its flap, request and offs
   start_check(edit ground.board, score, List.filled(2, Alphabet.new(flaps)))
   ground.run()
   expect ground.board.jammed_wheels() == [0]
+}
+
+test "the check passes a wheel that's stuck at home, if all of its flaps are alike" {
+  var ground = Ground.new(1)
+  dash = ground.add_field(["--"])
+  ground.rig.jam(0)
+  start_check(edit ground.board, dash, [Alphabet.new("--")])
+  expect ground.run() == [""] and ground.board.jammed_wheels() == []
 }
