@@ -244,6 +244,33 @@ test "a higher field goes on with the motors that a landing's last tick leaves" 
   expect chart.finish() == ["#...", "#...", ".#..", ".#.#", "..##"]
 }
 
+// A field on wheels 0 to 2 lands over two ticks. Its equal on 3 and 4 and a lower field on 7 wait
+// from the start, and a higher one on 5 and 6 from tick 2. Returns the wheels that each tick
+// pulses.
+fn pulses_around_a_landing(equal_text: Str, lower_text: Str) -> List<List<Size>> {
+  var chart = Chart.new(2)
+  landing = chart.add_field(3, priority: 1)
+  equal = chart.add_field(2, priority: 1)
+  higher = chart.add_field(2, priority: 2)
+  lower = chart.add_field(1)
+  chart.show(landing, "111")
+  chart.show(equal, equal_text)
+  chart.show(lower, lower_text, ticks: 1)
+  chart.show(higher, "11")
+  rows = chart.finish()
+  wheels = List<Size>.filled_by(rows.size, wheel => wheel)
+  List.filled_by(rows[0].size, tick => wheels.filter(wheel => rows[wheel][tick] == '#'))
+}
+
+test "a landing's equal waits behind it, though a higher field is waiting too" {
+  expect pulses_around_a_landing("22", "0") == [[0, 1], [2], [5, 6], [3, 4], [3, 4]]
+}
+
+test "the spare motor then goes to a lower field, unless the equal fits on it" {
+  expect pulses_around_a_landing("22", "1") == [[0, 1], [2, 7], [5, 6], [3, 4], [3, 4]]
+  expect pulses_around_a_landing("02", "1") == [[0, 1], [2, 4], [5, 6], [4, 7]]
+}
+
 test "a clock shows every second, with a long message every half minute" {
   letters = " ABCDEFGHIJKLMNOPQRSTUVWXYZ0123456789.-!"
   var ground = Ground.new(8), rng = random.new(1), latest = ""
