@@ -123,7 +123,7 @@ fn Model.unlanded(self, field: Size) -> List<Size> {
 
 fn Model.furthest(self, field: Size) -> Int { @to_go(@unlanded(field)[0]) }
 
-// Chooses a field's wheels, given the motors that higher fields left and the equals ahead of it.
+// Chooses a field's wheels, given the motors that other priorities left and the equals ahead of it.
 fn Model.movers(self, field: Size, spare: Int, equals: [Size]) -> List<Size> {
   free = spare - equals.sum(other => min(@unlanded(other).size, @motors))
   if free <= 0 { return [] }
@@ -149,13 +149,15 @@ fn Model.tick(edit self) -> List<Size> {
     .filter(field => not @unlanded(field).is_empty())
     .sorted_by(field => (@landing != field, -@priorities[field]))
   var pulsed = List<Size>(), landing: Size? = none
-  for equals in line.chunks_by(field => @priorities[field]) {
-    spare = @motors - pulsed.size
-    for place, field in equals {
-      movers = @movers(field, spare, equals[..place])
-      if @furthest(field) == 1 and 0 < movers.size < @unlanded(field).size { landing = field }
-      pulsed.extend(movers)
-    }
+  var running = List.filled(field_count, 0)
+  for place, field in line {
+    equals = line[..place].filter(other => @priorities[other] == @priorities[field])
+    spare =
+      @motors - line[..place].filter(other => not equals.has(other)).sum(other => running[other])
+    movers = @movers(field, spare, equals)
+    if @furthest(field) == 1 and 0 < movers.size < @unlanded(field).size { landing = field }
+    running[field] = movers.size
+    pulsed.extend(movers)
   }
 
   @landing = landing
@@ -202,4 +204,25 @@ test "a board moves and reports as the model does, and ends on its text" (
   }
 
   expect game.ground.board.is_idle() and game.ground.rig.text() == text_of(model.wanted)
+}
+
+test "the motors that a landing leaves are shared as in the model, whoever is waiting" (seed: u32) {
+  motors: Motors = each(2, 3, 4)
+  var rng = random.new(seed), game = Match.new(motors), model = Model { motors }
+  model.show(0, [1; 5])
+  game.ground.board.show(game.fields[0], "11111")
+  expect game.tick() == model.tick()
+
+  for field in 0..field_count {
+    model.priorities[field] = any_priority(edit rng)
+    game.ground.board.set_priority(game.fields[field], model.priorities[field])
+  }
+
+  for field in 1..field_count {
+    digits = any_digits(edit rng, field)
+    model.show(field, digits)
+    game.ground.board.show(game.fields[field], text_of(digits))
+  }
+
+  while not game.ground.board.is_idle() { expect game.tick() == model.tick() }
 }
