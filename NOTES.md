@@ -75,7 +75,8 @@
   has dropped them all. It loses that right if it's changed, or if a fault comes to light in it,
   which is any home that's early or overdue. It earns the right anew if it begins another landing.
 - Motors left over in a landing's last tick are spare, even for a higher field, which goes on with
-  them however few. A field of the landing's own priority waits as it would behind any equal.
+  them however few. A field of the landing's own priority waits as it would behind any equal,
+  whether or not a higher field is waiting too.
 - The rest of a field waits for a wheel that's looking for home. If that wheel finds its character at
   home, it stays still, and so lands early, by up to a lap. A miss that only comes to light on the
   last flap makes that wheel land late.

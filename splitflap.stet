@@ -646,7 +646,11 @@ fn Board.advance(edit self, place: Size, edit supply: Supply) -> Size {
     return place
   }
 
-  if not @queue.is_behind_an_equal(place) { supply = Supply.new(supply.spare) }
+  if not @queue.is_right_behind_an_equal(place) {
+    // A landing that leaves any motors is in its last tick, so it holds its own for just that one.
+    supply = Supply.new(supply.spare, ticks_held: Int(@queue.is_behind_an_equal_landing(place)))
+  }
+
   motors = survey.motors_now(@wheels[first..end], supply, @motor_limit)
   if survey.longest_lag == 1 and 0 < motors < survey.unfinished { @queue.begin_landing() }
   pulses = if motors > 0 { @pulse_wheels(field, survey, motors) } else { 0 }

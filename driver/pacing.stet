@@ -42,8 +42,10 @@ pub data Supply {
   ticks_held: Size,
 }
 
-// Returns the supply for the first field of a priority.
-pub fn Supply.new(spare: Size) -> Supply { Supply { spare, free: spare, ticks_held: 0 } }
+// Returns the supply for the first in a run of equal fields.
+pub fn Supply.new(spare: Size, ticks_held: Size = 0) -> Supply {
+  Supply { spare, free: spare, ticks_held }
+}
 
 // Against its equals, a field holds all the motors that its landing will need, from its first flap.
 // If it has to wait for them, so do the equals behind it, or small changes could keep a large one
