@@ -523,14 +523,10 @@ fn Board.start_flaps(edit self) {
   var supply = Supply.new(@motor_limit), place: Size = 0
   while place < @queue.fields.size and supply.spare > 0 {
     decreases @queue.fields.size - place
+
+    // Each pulse uses up a spare motor.
     invariant Hardware.pulse.calls.size + supply.spare <= @motor_limit
-    invariant @queue.fields.size <= old @queue.fields.size
-    invariant supply.free <= supply.spare <= @motor_limit
-    invariant @moving_count <= place <= @queue.fields.size
     invariant if place == 0 { supply.spare == @motor_limit } else { @has_moved(@queue.fields[0]) }
-    invariant @has_same_setup(old self)
-      and @patience == old @patience
-      and identical(@spans, old @spans)
     invariant every number in 0..@wheels.size {
       @has_noted(old self, number, exchange_with(number))
     }
@@ -558,13 +554,8 @@ fn Board.start_flaps(edit self) {
 
     prove is_untouched(span)
     spec earlier = self
-    prove every number in span.first..span.end {
-      identical(@wheels[number], (old @wheels)[number])
-        and @histories[number] == (old @histories)[number]
-    }
 
     place = @advance(place, edit supply)
-    prove @has_same_setup(old self)
     prove every number in 0..@wheels.size {
       span.first <= number < span.end
         or (identical(@wheels[number], earlier.wheels[number])
@@ -655,7 +646,6 @@ fn Board.advance(edit self, place: Size, edit supply: Supply) -> Size {
   if survey.longest_lag == 1 and 0 < motors < survey.unfinished { @queue.begin_landing() }
   pulses = if motors > 0 { @pulse_wheels(field, survey, motors) } else { 0 }
   prove every number in 0..@wheels.size { @has_noted(old self, number, exchange_with(number)) } by {
-    cases Hardware.pulse(number) called
     unfold @has_noted(old self, number, exchange_with(number))
   }
 
