@@ -109,8 +109,8 @@ To learn a wheel's offset, ask for a character, `rehome` the wheel, let it land,
 character that you see to `learn_offset`. A new wheel needs no rehoming where it first lands. If the
 answer is `ambiguous`, do it again with a character that has no duplicate.
 
-Once a landed wheel is given a different character or offset, a sighting that would change its offset
-fails with `needs_rehoming` until it's rehomed. A sighting of the requested character is still taken.
+Once a landed wheel is given a different character or offset, a sighting that would change its
+offset fails with `needs_rehoming` until it's rehomed. One of the requested character is still taken.
 
 - **A slip that comes after rehoming can still be learned,** and called certain. So can a false home.
   To mend that, rehome the wheel and sight it again.
@@ -128,6 +128,7 @@ next tick. Fields of equal priority go in the order of their latest changes.
 - A field with more wheels to land than there are motors lands over several ticks. Once that has
   begun, it goes ahead of every priority, unless it's changed or a fault comes to light in it. So with
   8 motors, the landing of a 24-wheel message can delay a goal by 2 ticks.
+- Motors that a landing leaves in its last tick are spare, but its equals still stand behind it.
 - Landings and jams are reported at the next tick, even in a field that's paused.
 
 **A higher field that never rests can keep a lower one from landing, for ever.** To land, the lower
@@ -214,10 +215,10 @@ lists its real flaps.
   doesn't count as a change, and leaves an idle board idle. No other call changes a priority.
 - A wheel has *moved on* exactly when it has been given a different character or offset while landed,
   since it was added or rehomed. No sighting of such a wheel changes anything.
-- `learn_offset` takes a sighting exactly when the wheel has landed and has that character, and either
-  hasn't moved on or was asked for that character. With the new offset, the wheel shows that character
-  by its count. The answer is `certain` exactly when every offset that fits would show the same
-  characters.
+- `learn_offset` takes a sighting exactly when the wheel has landed and has that character, and
+  either hasn't moved on or was asked for that character. With the new offset, the wheel shows that
+  character by its count. The answer is `certain` exactly when every offset that fits would show the
+  same characters. It trusts the count, so a slip since rehoming is learned as a wrong offset.
 
 ## What's only tested
 - That a field moves on the very ticks that it would if the lower ones were at rest.
@@ -226,7 +227,8 @@ lists its real flaps.
 - That a field with too few motors finishes its landing in consecutive ticks, ahead of every priority.
 - That after a swap the wheels move on the very ticks that they would after two calls of `show`.
 - How many wasted pulses make a jam, and so that a wheel with fewer recovers.
-- That ambiguous sightings close in on the true offset.
+- That ambiguous sightings close in on the true offset, if they're made on enough different flaps.
+- That `start_check` above chooses the right characters.
 - That calls other than `tick` don't panic, given this board's own fields and wheels.
 - When `add_field` refuses a layout, the details of each refusal, and the memory per wheel.
 
