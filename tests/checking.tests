@@ -33,7 +33,7 @@ type Fault = stuck_fast | stuck_on | stuck_off
 
 test "the check finds just the faulty wheel, whatever its flap, request and offset" {
   flaps = "abac"
-  var ground = Ground.with_patience(each(0, 8))
+  var ground = Ground.new(1, patience: each(0, 8))
   score = ground.add_field([flaps; 2], offset: each(0..4))
   (offset, request, slips) = (each(0..4), each("aa", "bb", "cc"), each(0..4))
   for wheel in 0..2 { ground.board.set_offset(wheel, offset) }

@@ -1,17 +1,10 @@
 import splitflap { Field }
 import ./ground { Ground, digits }
 
-// Returns a board whose one wheel is idle on 0.
-fn one_wheel() -> (Ground, Field) {
-  var ground = Ground.new(8)
-  score = ground.add_field([digits])
-  ground.run()
-  (ground, score)
-}
-
 // Asks for "5", has the sensor say home on tick 4 alone, and lets the wheel land.
 fn after_a_false_home() -> (Ground, Field) {
-  var (ground, score) = one_wheel()
+  var ground = Ground.new(8)
+  score = ground.add_zeros(1)
   ground.board.show(score, "5")
   for tick in 1..=9 {
     ground.rig.set_sensor(0, if tick == 4 { :stuck_on } else { :working })
@@ -52,7 +45,8 @@ test "doubt doesn't stop a sighting, and an offset doesn't end it" {
 }
 
 test "a late home never puts a wheel in doubt" {
-  var (ground, score) = one_wheel()
+  var ground = Ground.new(8)
+  score = ground.add_zeros(1)
   ground.change(score, "2")
   ground.rig.miss(0, 1)
   ground.board.show(score, "1")

@@ -90,7 +90,7 @@ test "a wheel that's asked for the flap that it's leaving hasn't landed" {
   expect ground.rig.text() == "2"
   expect not ground.board.has_landed(score) and ground.board.status(0) == :pending
   expect ground.board.learn_offset(0, '2') fails :not_landed
-  expect ground.run() == ["#########"]
+  expect ground.run() == ["#".repeat(2 + 9)]
 }
 
 // Makes a lone wheel waste some pulses on its way to "3", and returns how that ends.
@@ -106,7 +106,7 @@ fn Ground.status_after_misses(edit self, showing: Size, misses: Size) -> Status 
 test "a wheel is forgiven exactly `patience` wasted pulses" {
   patience: u8 = each(0, 1, 7, 8, 9, 255)
   extra = each(0, 1)
-  var ground = Ground.with_patience(patience)
+  var ground = Ground.new(1, patience)
   expect ground.status_after_misses(showing: each(0, 1), misses: Int(patience) + extra)
     == if extra == 0 { :landed } else { :jammed }
 }
@@ -120,7 +120,7 @@ test "patience is 8 by default" {
 
 test "a wheel whose home is overdue gets a lap of pulses, and then its patience" {
   patience: u8 = each(0, 3)
-  var ground = Ground.with_patience(patience)
+  var ground = Ground.new(1, patience)
   score = ground.add_field([digits])
   ground.change(score, "9")
   ground.rig.jam(0)
@@ -129,7 +129,7 @@ test "a wheel whose home is overdue gets a lap of pulses, and then its patience"
 }
 
 test "rehoming gives a wheel all of its patience back" {
-  var ground = Ground.with_patience(2)
+  var ground = Ground.new(1, patience: 2)
   expect ground.status_after_misses(showing: each(0, 1), misses: 3) == :jammed
   ground.rig.miss(0, 2)
   ground.board.rehome(0)
@@ -138,7 +138,7 @@ test "rehoming gives a wheel all of its patience back" {
 }
 
 test "slips that patience forgives one at a time never add up to a jam" {
-  var ground = Ground.with_patience(2)
+  var ground = Ground.new(1, patience: 2)
   score = ground.add_field([digits])
   late_home = each(0, 9 + 2)
   for _ in 0..3 {

@@ -157,6 +157,7 @@ test "once it's left alone among equals, a field with enough motors doesn't paus
   for event in events { game.play(event) }
   for field in 0..3 { game.play(:prioritize(field, priority)) }
   game.ground.rig.settle()
+  game.ground.pulses.clear()
   rows = game.ground.run()
   for field in 0..3 {
     moved = rows[edges[field]..edges[field + 1]].filter(row => row.contains("#"))

@@ -32,8 +32,8 @@ test "a duplicate is ambiguous, until a unique character is seen" {
 fn Ground.pass_through(edit self, field: Field, route: Str) {
   for character in route.chars {
     @board.show(field, "{character}")
-    var trial = copy self
-    @step(trial.run()[0].size)
+    var trial = Ground { ..self, pulses: [] }
+    @step(trial.run_for_pulses().size)
   }
 
   @run()

@@ -1,6 +1,5 @@
 import random
 import splitflap { BadPriority, Field }
-import ./chart { Chart }
 import ./ground { Ground, digits }
 
 test "a priority starts at 0, moves nothing, and lasts until it's set again" {
@@ -25,153 +24,153 @@ test "a priority starts at 0, moves nothing, and lasts until it's set again" {
 }
 
 test "a higher field takes the motors from one that's moving" {
-  var chart = Chart.new(2)
-  message = chart.add_field(2)
-  score = chart.add_field(2, priority: 1)
-  chart.show(message, "55", ticks: 2)
-  chart.show(score, "33", ticks: 3)
-  expect chart.ground.rig.text() == "2233"
-  expect chart.finish() == ["##...###", "##...###", "..###...", "..###..."]
+  var ground = Ground.new(2)
+  message = ground.add_zeros(2)
+  score = ground.add_zeros(2, priority: 1)
+  ground.show(message, "55", ticks: 2)
+  ground.show(score, "33", ticks: 3)
+  expect ground.rig.text() == "2233"
+  expect ground.run() == ["##...###", "##...###", "..###...", "..###..."]
 }
 
 test "an equal field doesn't" {
   priority = each(0, 9)
-  var chart = Chart.new(2)
-  message = chart.add_field(2, priority)
-  score = chart.add_field(2, priority)
-  chart.show(message, "55", ticks: 2)
-  chart.show(score, "33")
-  expect chart.finish() == ["#####...", "#####...", ".....###", ".....###"]
+  var ground = Ground.new(2)
+  message = ground.add_zeros(2, priority)
+  score = ground.add_zeros(2, priority)
+  ground.show(message, "55", ticks: 2)
+  ground.show(score, "33")
+  expect ground.run() == ["#####...", "#####...", ".....###", ".....###"]
 }
 
 test "a motor is spare until the tick that a higher field runs it" {
-  var chart = Chart.new(3)
-  score = chart.add_field(2, priority: 2)
-  clock = chart.add_field(1, priority: 1)
-  message = chart.add_field(1)
-  chart.show(message, "3")
-  chart.show(clock, "4")
-  chart.show(score, "13")
-  expect chart.finish() == ["..#.", "###.", "####", "##.#"]
+  var ground = Ground.new(3)
+  score = ground.add_zeros(2, priority: 2)
+  clock = ground.add_zeros(1, priority: 1)
+  message = ground.add_zeros(1)
+  ground.show(message, "3")
+  ground.show(clock, "4")
+  ground.show(score, "13")
+  expect ground.run() == ["..#.", "###.", "####", "##.#"]
 }
 
 test "setting a priority isn't a change" {
-  var chart = Chart.new(1)
-  fields = [chart.add_field(1), chart.add_field(1), chart.add_field(1)]
-  for field in fields { chart.show(field, "3") }
-  chart.step()
-  chart.ground.board.set_priority(fields[1], 1)
-  chart.step(2)
-  chart.ground.board.set_priority(fields[1], 0)
-  expect chart.finish() == ["#..##....", ".##..#...", "......###"]
+  var ground = Ground.new(1)
+  fields = [ground.add_zeros(1), ground.add_zeros(1), ground.add_zeros(1)]
+  for field in fields { ground.show(field, "3") }
+  ground.step()
+  ground.board.set_priority(fields[1], 1)
+  ground.step(2)
+  ground.board.set_priority(fields[1], 0)
+  expect ground.run() == ["#..##....", ".##..#...", "......###"]
 }
 
 test "a paused field takes requests, and a long pause isn't a jam" {
-  var chart = Chart.new(1)
-  message = chart.add_field(1)
-  clock = chart.add_field(1, priority: 1)
-  chart.show(message, "9", ticks: 2)
-  for tick in 1..=300 { chart.show(clock, "{tick % 10}", ticks: 1) }
-  chart.show(clock, "2", ticks: 1)
-  chart.show(message, "5")
-  expect chart.finish()[0] == "##" + ".".repeat(302) + "###"
-  expect chart.ground.rig.text() == "52" and chart.ground.board.has_landed(message)
+  var ground = Ground.new(1)
+  message = ground.add_zeros(1)
+  clock = ground.add_zeros(1, priority: 1)
+  ground.show(message, "9", ticks: 2)
+  for tick in 1..=300 { ground.show(clock, "{tick % 10}", ticks: 1) }
+  ground.show(clock, "2", ticks: 1)
+  ground.show(message, "5")
+  expect ground.run()[0] == "##" + ".".repeat(302) + "###"
+  expect ground.rig.text() == "52" and ground.board.has_landed(message)
 }
 
 test "a lower field takes turns on the spare motors, and waits one flap short" {
-  var chart = Chart.new(4)
-  message = chart.add_field(4)
-  score = chart.add_field(1, priority: 1)
-  chart.show(message, "3333")
-  chart.show(score, "9", ticks: 3)
-  expect chart.ground.rig.text() == "22223"
-  expect chart.finish() == ["##.......#", "##.......#", "#.#......#", ".##......#", "#########."]
+  var ground = Ground.new(4)
+  message = ground.add_zeros(4)
+  score = ground.add_zeros(1, priority: 1)
+  ground.show(message, "3333")
+  ground.show(score, "9", ticks: 3)
+  expect ground.rig.text() == "22223"
+  expect ground.run() == ["##.......#", "##.......#", "#.#......#", ".##......#", "#########."]
 }
 
 test "a field that's wider than the limit waits for all the motors before it lands" {
-  var chart = Chart.new(2)
-  message = chart.add_field(3)
-  score = chart.add_field(1, priority: 1)
-  chart.show(message, "222")
-  chart.show(score, "5")
-  expect chart.finish() == ["#....#.", ".#...#.", "..#...#", "#####.."]
+  var ground = Ground.new(2)
+  message = ground.add_zeros(3)
+  score = ground.add_zeros(1, priority: 1)
+  ground.show(message, "222")
+  ground.show(score, "5")
+  expect ground.run() == ["#....#.", ".#...#.", "..#...#", "#####.."]
 }
 
 test "while a field waits one flap short, its equals wait too, and a lower one goes on" {
-  var chart = Chart.new(2)
-  score = chart.add_field(1, priority: 2)
-  clock = chart.add_field(2, priority: 1)
-  period = chart.add_field(1, priority: 1)
-  message = chart.add_field(1)
-  chart.show(score, "4")
-  chart.show(clock, "22")
-  chart.show(period, "1")
-  chart.show(message, "2")
-  expect chart.finish() == ["####..", "#...#.", ".#..#.", ".....#", "..##.."]
+  var ground = Ground.new(2)
+  score = ground.add_zeros(1, priority: 2)
+  clock = ground.add_zeros(2, priority: 1)
+  period = ground.add_zeros(1, priority: 1)
+  message = ground.add_zeros(1)
+  ground.show(score, "4")
+  ground.show(clock, "22")
+  ground.show(period, "1")
+  ground.show(message, "2")
+  expect ground.run() == ["####..", "#...#.", ".#..#.", ".....#", "..##.."]
 }
 
 test "a lower field looks for home only with motors for its whole landing" {
-  var chart = Chart.new(2)
-  message = chart.add_field(2)
-  score = chart.add_field(1, priority: 1)
-  chart.ground.change(message, "80")
-  chart.ground.board.rehome(0)
-  chart.show(message, "11")
-  chart.show(score, "3")
-  expect chart.finish() == ["...###", ".....#", "###..."]
+  var ground = Ground.new(2)
+  message = ground.add_zeros(2)
+  score = ground.add_zeros(1, priority: 1)
+  ground.change(message, "80")
+  ground.board.rehome(0)
+  ground.show(message, "11")
+  ground.show(score, "3")
+  expect ground.run() == ["...###", ".....#", "###..."]
 }
 
 test "a landing is reported though a higher field takes every motor" {
-  var chart = Chart.new(1)
-  message = chart.add_field(1)
-  score = chart.add_field(1, priority: 1)
-  chart.show(message, "1", ticks: 1)
-  expect not chart.ground.board.has_landed(message)
-  chart.show(score, "9", ticks: 1)
-  expect chart.ground.board.has_landed(message) and chart.ground.board.status(0) == :landed
-  expect chart.finish() == ["#.........", ".#########"]
+  var ground = Ground.new(1)
+  message = ground.add_zeros(1)
+  score = ground.add_zeros(1, priority: 1)
+  ground.show(message, "1", ticks: 1)
+  expect not ground.board.has_landed(message)
+  ground.show(score, "9", ticks: 1)
+  expect ground.board.has_landed(message) and ground.board.status(0) == :landed
+  expect ground.run() == ["#.........", ".#########"]
 }
 
 test "so is a jam, which takes as many pulses as it would alone" {
-  var chart = Chart.new(1)
-  message = chart.add_field(1)
-  score = chart.add_field(1, priority: 1)
-  chart.ground.change(message, "9")
-  chart.ground.rig.jam(0)
-  chart.show(message, "0", ticks: 5)
-  chart.show(score, "3", ticks: 16)
-  expect chart.ground.board.jammed_wheels() == []
-  chart.show(score, "6", ticks: 1)
-  expect chart.ground.board.jammed_wheels() == [0]
-  expect chart.finish() == ["#####...#############...", ".....###.............###"]
+  var ground = Ground.new(1)
+  message = ground.add_zeros(1)
+  score = ground.add_zeros(1, priority: 1)
+  ground.change(message, "9")
+  ground.rig.jam(0)
+  ground.show(message, "0", ticks: 5)
+  ground.show(score, "3", ticks: 16)
+  expect ground.board.jammed_wheels() == []
+  ground.show(score, "6", ticks: 1)
+  expect ground.board.jammed_wheels() == [0]
+  expect ground.run() == ["#####...#############...", ".....###.............###"]
 }
 
 test "so is the landing of a field that was sent behind an equal in mid-flap" {
-  var chart = Chart.new(1)
-  score = chart.add_field(1)
-  clock = chart.add_field(1)
-  chart.show(score, "5", ticks: 1)
-  chart.show(clock, "3")
-  chart.show(score, "1", ticks: 1)
-  expect chart.ground.board.has_landed(score)
-  expect chart.finish() == ["#...", ".###"]
+  var ground = Ground.new(1)
+  score = ground.add_zeros(1)
+  clock = ground.add_zeros(1)
+  ground.show(score, "5", ticks: 1)
+  ground.show(clock, "3")
+  ground.show(score, "1", ticks: 1)
+  expect ground.board.has_landed(score)
+  expect ground.run() == ["#...", ".###"]
 }
 
 // Returns a message of six wheels that has dropped two of its last flaps, and a higher score.
-fn mid_landing() -> (Chart, Field, Field) {
-  var chart = Chart.new(2)
-  message = chart.add_field(6)
-  score = chart.add_field(1, priority: 1)
-  chart.show(message, "111111", ticks: 1)
-  (chart, message, score)
+fn mid_landing() -> (Ground, Field, Field) {
+  var ground = Ground.new(2)
+  message = ground.add_zeros(6)
+  score = ground.add_zeros(1, priority: 1)
+  ground.show(message, "111111", ticks: 1)
+  (ground, message, score)
 }
 
 type NoChange = nothing | same_text | refused_text | same_offset | new_priority | new_field
 
 test "a landing that has begun goes ahead of every priority" {
-  var (chart, message, score) = mid_landing()
-  chart.show(score, "1")
-  edit board = chart.ground.board
+  var (ground, message, score) = mid_landing()
+  ground.show(score, "1")
+  edit board = ground.board
   board.set_priority(score, each(1, 9))
   match each(NoChange.all) {
     :nothing => {}
@@ -182,15 +181,15 @@ test "a landing that has begun goes ahead of every priority" {
     :new_field => _ = board.add_field([])
   }
 
-  expect chart.finish() == ["#...", "#...", ".#..", ".#..", "..#.", "..#.", "...#"]
+  expect ground.run() == ["#...", "#...", ".#..", ".#..", "..#.", "..#.", "...#"]
 }
 
 type Change = new_text | one_wheel_fewer | rehome | new_offset
 
 test "a change takes that right away, even if it adds no flaps" {
-  var (chart, message, score) = mid_landing()
-  chart.show(score, "1")
-  edit board = chart.ground.board
+  var (ground, message, score) = mid_landing()
+  ground.show(score, "1")
+  edit board = ground.board
   match each(Change.all) {
     :new_text => board.show(message, "222222")
     :one_wheel_fewer => board.show(message, "111110")
@@ -198,68 +197,66 @@ test "a change takes that right away, even if it adds no flaps" {
     :new_offset => board.set_offset(5, 1)
   }
 
-  expect chart.finish()[6].starts_with(".#.")
+  expect ground.run()[6].starts_with(".#.")
 }
 
 test "so does a wheel that fails to leave home, until the landing begins again" {
-  var chart = Chart.new(2)
-  message = chart.add_field(5)
-  score = chart.add_field(1, priority: 1)
-  chart.ground.rig.miss(0, 1)
-  chart.show(message, "11111", ticks: 1)
-  chart.show(score, "1", ticks: 2)
-  chart.show(score, "2")
-  expect chart.finish() == ["#.#..", "#....", "..#..", "...#.", "...#.", ".#..#"]
+  var ground = Ground.new(2)
+  message = ground.add_zeros(5)
+  score = ground.add_zeros(1, priority: 1)
+  ground.rig.miss(0, 1)
+  ground.show(message, "11111", ticks: 1)
+  ground.show(score, "1", ticks: 2)
+  ground.show(score, "2")
+  expect ground.run() == ["#.#..", "#....", "..#..", "...#.", "...#.", ".#..#"]
 }
 
 test "so does an overdue home, or a jam" {
-  var chart = Chart { ground: Ground.with_patience(0) }
-  message = chart.add_field(3)
-  score = chart.add_field(1, priority: 1)
+  var ground = Ground.new(1, patience: 0)
+  message = ground.add_zeros(3)
+  score = ground.add_zeros(1, priority: 1)
   (from, to) = each(("999", "000"), ("000", "111"))
-  chart.ground.change(message, from)
-  chart.ground.rig.miss(0, 1)
-  chart.show(message, to, ticks: 1)
-  chart.show(score, "1")
-  expect chart.finish()[3].starts_with(".#.")
-  expect chart.ground.board.jammed_wheels().size == Int(to == "111")
+  ground.change(message, from)
+  ground.rig.miss(0, 1)
+  ground.show(message, to, ticks: 1)
+  ground.show(score, "1")
+  expect ground.run()[3].starts_with(".#.")
+  expect ground.board.jammed_wheels().size == Int(to == "111")
 }
 
 test "a fault puts a landing behind every higher field, but not behind its equals" {
-  var chart = Chart.new(1)
-  message = chart.add_field(2)
-  others = [chart.add_field(1), chart.add_field(1, priority: 1), chart.add_field(1, priority: 2)]
-  chart.ground.rig.miss(0, 1)
-  chart.show(message, "11", ticks: 1)
-  for field in others { chart.show(field, "1") }
-  expect chart.finish() == ["#..#..", "....#.", ".....#", "..#...", ".#...."]
+  var ground = Ground.new(1)
+  message = ground.add_zeros(2)
+  others = [ground.add_zeros(1), ground.add_zeros(1, priority: 1), ground.add_zeros(1, priority: 2)]
+  ground.rig.miss(0, 1)
+  ground.show(message, "11", ticks: 1)
+  for field in others { ground.show(field, "1") }
+  expect ground.run() == ["#..#..", "....#.", ".....#", "..#...", ".#...."]
 }
 
 test "a higher field goes on with the motors that a landing's last tick leaves" {
-  var chart = Chart.new(2)
-  message = chart.add_field(3)
-  score = chart.add_field(2, priority: 1)
-  chart.show(message, "111", ticks: 1)
-  chart.show(score, "22")
-  expect chart.finish() == ["#...", "#...", ".#..", ".#.#", "..##"]
+  var ground = Ground.new(2)
+  message = ground.add_zeros(3)
+  score = ground.add_zeros(2, priority: 1)
+  ground.show(message, "111", ticks: 1)
+  ground.show(score, "22")
+  expect ground.run() == ["#...", "#...", ".#..", ".#.#", "..##"]
 }
 
 // A field on wheels 0 to 2 lands over two ticks. Its equal on 3 and 4 and a lower field on 7 wait
 // from the start, and a higher one on 5 and 6 from tick 2. Returns the wheels that each tick
 // pulses.
 fn pulses_around_a_landing(equal_text: Str, lower_text: Str) -> List<List<Size>> {
-  var chart = Chart.new(2)
-  landing = chart.add_field(3, priority: 1)
-  equal = chart.add_field(2, priority: 1)
-  higher = chart.add_field(2, priority: 2)
-  lower = chart.add_field(1)
-  chart.show(landing, "111")
-  chart.show(equal, equal_text)
-  chart.show(lower, lower_text, ticks: 1)
-  chart.show(higher, "11")
-  rows = chart.finish()
-  wheels = List<Size>.filled_by(rows.size, wheel => wheel)
-  List.filled_by(rows[0].size, tick => wheels.filter(wheel => rows[wheel][tick] == '#'))
+  var ground = Ground.new(2)
+  landing = ground.add_zeros(3, priority: 1)
+  equal = ground.add_zeros(2, priority: 1)
+  higher = ground.add_zeros(2, priority: 2)
+  lower = ground.add_zeros(1)
+  ground.show(landing, "111")
+  ground.show(equal, equal_text)
+  ground.show(lower, lower_text, ticks: 1)
+  ground.show(higher, "11")
+  ground.run_for_pulses()
 }
 
 test "a landing's equal waits behind it, though a higher field is waiting too" {

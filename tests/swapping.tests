@@ -1,63 +1,61 @@
 import random
 import splitflap { Field, Hardware }
-import ./chart { Chart }
 import ./ground { Ground, digits }
 
 // Returns a board that's idle with one field on "12" and another on "07".
-fn half_time(motors: Size) -> (Chart, Field, Field) {
-  var chart = Chart.new(motors)
-  home = chart.add_field(2)
-  away = chart.add_field(2)
-  chart.ground.change(home, "12")
-  chart.ground.change(away, "07")
-  (chart, home, away)
+fn half_time(motors: Size) -> (Ground, Field, Field) {
+  var ground = Ground.new(motors)
+  home = ground.add_zeros(2)
+  away = ground.add_zeros(2)
+  ground.change(home, "12")
+  ground.change(away, "07")
+  (ground, home, away)
 }
 
 test "swapped fields each land in their own time" {
-  var (chart, home, away) = half_time(motors: 4)
-  chart.ground.board.swap(home, away)
-  expect chart.finish() == ["#########", "....#####", "....#....", "#####...."]
-  expect chart.ground.rig.text() == "0712"
+  var (ground, home, away) = half_time(motors: 4)
+  ground.board.swap(home, away)
+  expect ground.run() == ["#########", "....#####", "....#....", "#####...."]
+  expect ground.rig.text() == "0712"
 }
 
 test "the field that's named first counts as changed first" {
-  var (chart, home, away) = half_time(motors: 2)
-  var reversed = copy chart
-  chart.ground.board.swap(home, away)
-  expect chart.finish() == ["#########.....", "....#####.....", ".............#", ".........#####"]
+  var (ground, home, away) = half_time(motors: 2)
+  var reversed = copy ground
+  ground.board.swap(home, away)
+  expect ground.run() == ["#########.....", "....#####.....", ".............#", ".........#####"]
 
-  reversed.ground.board.swap(away, home)
-  expect reversed.finish()
-    == [".....#########", ".........#####", "....#.........", "#####........."]
+  reversed.board.swap(away, home)
+  expect reversed.run() == [".....#########", ".........#####", "....#.........", "#####........."]
 }
 
 test "priorities stay with their fields" {
-  var (chart, home, away) = half_time(motors: 2)
-  chart.ground.board.set_priority(away, 1)
-  chart.ground.board.swap(home, away)
-  expect chart.finish() == ["####.#####", ".....#####", "....#.....", "#####....."]
-  expect chart.ground.board.priority(away) == 1 and chart.ground.board.priority(home) == 0
+  var (ground, home, away) = half_time(motors: 2)
+  ground.board.set_priority(away, 1)
+  ground.board.swap(home, away)
+  expect ground.run() == ["####.#####", ".....#####", "....#.....", "#####....."]
+  expect ground.board.priority(away) == 1 and ground.board.priority(home) == 0
 }
 
 test "a text that hasn't landed changes places with one that was never given" {
-  var chart = Chart.new(4)
-  home = chart.add_field(2)
-  away = chart.add_field(2)
-  chart.show(home, "05", ticks: 2)
-  chart.ground.board.swap(home, away)
-  expect chart.finish() == ["..........", "##########", "..........", "..#####..."]
-  expect chart.ground.rig.text() == "0005"
+  var ground = Ground.new(4)
+  home = ground.add_zeros(2)
+  away = ground.add_zeros(2)
+  ground.show(home, "05", ticks: 2)
+  ground.board.swap(home, away)
+  expect ground.run() == ["..........", "##########", "..........", "..#####..."]
+  expect ground.rig.text() == "0005"
 }
 
 test "swapping equal texts, or a field with itself, isn't a change" {
-  var chart = Chart.new(2)
-  home = chart.add_field(2)
-  away = chart.add_field(2)
-  chart.show(home, "55")
-  chart.show(away, "55", ticks: 1)
-  chart.ground.board.swap(away, home)
-  chart.ground.board.swap(home, home)
-  expect chart.finish() == ["#####.....", "#####.....", ".....#####", ".....#####"]
+  var ground = Ground.new(2)
+  home = ground.add_zeros(2)
+  away = ground.add_zeros(2)
+  ground.show(home, "55")
+  ground.show(away, "55", ticks: 1)
+  ground.board.swap(away, home)
+  ground.board.swap(home, home)
+  expect ground.run() == ["#####.....", "#####.....", ".....#####", ".....#####"]
 }
 
 test "nor is it if the equal texts are on different flaps" {
@@ -70,24 +68,23 @@ test "nor is it if the equal texts are on different flaps" {
 }
 
 test "swapping twice before a tick starts no motor" {
-  var (chart, home, away) = half_time(motors: each(1..=4))
-  chart.ground.board.swap(home, away)
-  chart.ground.board.swap(home, away)
-  expect chart.finish() == ["", "", "", ""] and chart.ground.rig.text() == "1207"
+  var (ground, home, away) = half_time(motors: each(1..=4))
+  ground.board.swap(home, away)
+  ground.board.swap(home, away)
+  expect ground.run() == ["", "", "", ""] and ground.rig.text() == "1207"
 }
 
 test "fields of different widths can't be swapped" {
-  var (chart, home, _) = half_time(motors: 4)
-  clock = chart.add_field(3)
-  chart.ground.change(clock, "345")
-  expect chart.ground.board.swap(home, clock) fails :wrong_width(2, 3)
-  expect chart.ground.board.swap(clock, home) fails :wrong_width(3, 2)
-  expect chart.ground.board.is_idle()
+  var (ground, home, _) = half_time(motors: 4)
+  clock = ground.add_zeros(3)
+  ground.change(clock, "345")
+  expect ground.board.swap(home, clock) fails :wrong_width(2, 3)
+  expect ground.board.swap(clock, home) fails :wrong_width(3, 2)
+  expect ground.board.is_idle()
 }
 
 test "a jam stays with its wheel, and the text that it missed changes sides" {
-  var (chart, home, away) = half_time(motors: each(1..=4))
-  edit ground = chart.ground
+  var (ground, home, away) = half_time(motors: each(1..=4))
   ground.rig.jam(1)
   ground.change(home, "10")
   expect ground.board.jammed_wheels() == [1]
