@@ -1,7 +1,7 @@
 // A board and its simulated wheels, for the other tests to drive. The rig itself fails any test
 // that goes over the power limit.
 
-import splitflap { Alphabet, Board, Field, MotorLimit }
+import splitflap { Alphabet, Board, Field, Hardware, MotorLimit }
 import ../simulator { Rig }
 
 pub const digits = "0123456789"
@@ -9,6 +9,10 @@ pub const digits = "0123456789"
 pub data Ground {
   board: Board,
   rig: Rig,
+  // The fields in the order that they were added, the wheels of each, and each wheel's flaps.
+  fields: List<Field> = [],
+  wheels: List<List<Size>> = [],
+  flaps: List<Text> = [],
   // The wheels that each tick has pulsed, since the board was last run until it was idle.
   pulses: List<List<Size>> = [],
 }
@@ -19,10 +23,23 @@ pub fn Ground.new(motors: MotorLimit, patience: u8? = none) -> Ground {
   Ground { board, rig: Rig.new(motors) }
 }
 
+// A simulated wheel. The board is told its flaps, but not where it starts or where its home is.
+pub data Fitting { flaps: Text, showing: Size, offset: Size }
+
+pub fn Ground.fit_field(edit self, fittings: [Fitting]) -> ignorable Field {
+  @wheels.push(List<Size>.filled_by(fittings.size, position => @flaps.size + position))
+  for fitting in fittings {
+    @rig.add_wheel(Alphabet.new(fitting.flaps), fitting.showing, fitting.offset)
+    @flaps.push(fitting.flaps)
+  }
+
+  field = @board.add_field(fittings.map(fitting => Alphabet.new(fitting.flaps)))
+  @fields.push(field)
+  field
+}
+
 pub fn Ground.add_field(edit self, layout: [Str], showing: Size = 0, offset: Size = 0) -> Field {
-  alphabets = layout.map(characters => Alphabet.new(characters))
-  for alphabet in alphabets { @rig.add_wheel(alphabet, showing, offset) }
-  @board.add_field(alphabets)
+  @fit_field(layout.map(flaps => Fitting { flaps, showing, offset }))
 }
 
 // Adds a field of digits, and leaves the board idle with that field on zeros.
@@ -38,6 +55,11 @@ pub fn Ground.tick(edit self) -> ignorable List<Size> {
   pulsed = @rig.step(edit @board)
   @pulses.push(pulsed)
   pulsed
+}
+
+// Runs one tick, and leaves the motors running, so that the next call comes in mid-flap.
+pub fn Ground.start_flaps(edit self) {
+  with Hardware = edit @rig { @board.tick() }
 }
 
 pub fn Ground.step(edit self, ticks: Size = 1) {
@@ -67,7 +89,7 @@ pub fn Ground.run_for_pulses(edit self) -> List<List<Size>> {
 // that it moved.
 pub fn Ground.run(edit self) -> ignorable List<Text> {
   ticks = @run_for_pulses()
-  List.filled_by(@rig.text().char_count(), wheel => {
+  List.filled_by(@flaps.size, wheel => {
     ticks.map(pulsed => if pulsed.has(wheel) { "#" } else { "." }).join("")
   })
 }

@@ -1,3 +1,4 @@
+import ./generating { Motors }
 import ./ground { Ground, digits }
 
 test "starts are staggered so that a score lands in one tick" {
@@ -127,7 +128,6 @@ test "a field that never stops changing doesn't starve another" {
 }
 
 type Digit = Int where 0 <= it <= 9
-type Motors = Int where 1 <= it <= 6
 
 test "any score lands in as few ticks as the limit allows" (score: List<Digit>, motors: Motors) {
   var ground = Ground.new(motors)

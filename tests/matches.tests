@@ -1,19 +1,15 @@
 // Generated matches, in which requests and faults interrupt each other. They're judged only by what
-// the simulated wheels do. The rig itself fails a test that goes over the power limit.
+// the simulated wheels do.
 
-import splitflap { Field, Hardware }
-import ./ground { Ground }
+import ./generating { Motors }
+import ./ground { Fitting, Ground }
 
 // Each wheel has every Letter, on 3 to 12 flaps.
 const alphabets: List<Text> = ["abc", "cabbac", "abcabc", "b..a...c..a.", "ccccab", "a.b.c"]
 
-// The first wheel of each field, and then the end.
-const edges = [0, 3, 5, 6]
-
 type Letter = a | b | c
 type FieldNumber = Int where 0 <= it < 3
 type WheelNumber = Int where 0 <= it < 6
-type Motors = Int where 1 <= it <= 7
 type Priority = Int where 0 <= it <= 2
 type Few = Int where 1 <= it <= 5
 
@@ -28,34 +24,33 @@ type Event =
 
 type Mishap = miss(Few) | nudge | jam | stuck_on | stuck_off | rehome
 
-data Match { ground: Ground, fields: List<Field>, wanted: List<u8> }
+data Match { ground: Ground, wanted: List<u8> }
 
+// Returns a match on fields of three wheels, two and one, whose board knows their offsets.
 fn Match.new(setup: Setup) -> Match {
-  var ground = Ground.new(setup.motors), fields = List<Field>()
-  layout = alphabets.map(characters => splitflap.Alphabet.new(characters))
-  for field in 0..3 {
-    fields.push(ground.board.add_field(layout[edges[field]..edges[field + 1]]))
-  }
+  fittings = List.filled_by(6, wheel => Fitting {
+    flaps: alphabets[wheel],
+    showing: Int(setup.starts[wheel]) % alphabets[wheel].size,
+    offset: Int(setup.offsets[wheel]) % alphabets[wheel].size,
+  })
 
-  for wheel, alphabet in layout {
-    offset = Int(setup.offsets[wheel]) % alphabet.flaps.size
-    ground.rig.add_wheel(alphabet, Int(setup.starts[wheel]) % alphabet.flaps.size, offset)
-    ground.board.set_offset(wheel, offset)
-  }
-
-  Match { ground, fields, wanted: alphabets.map(characters => characters[0]) }
+  var ground = Ground.new(setup.motors)
+  for field in [fittings[..3], fittings[3..5], fittings[5..]] { ground.fit_field(field) }
+  for wheel, fitting in fittings { ground.board.set_offset(wheel, fitting.offset) }
+  Match { ground, wanted: alphabets.map(characters => characters[0]) }
 }
 
 fn Match.play(edit self, event: Event) {
   match event {
     :show(field, letters) => {
-      text = letters[..edges[field + 1] - edges[field]].map(letter => letter.name).join("")
-      @ground.board.show(@fields[field], text)
-      @wanted[edges[field]..edges[field + 1]].copy_from(text)
+      wheels = @ground.wheels[field]
+      text = letters[..wheels.size].map(letter => letter.name).join("")
+      for position, wheel in wheels { @wanted[wheel] = text[position] }
+      @ground.board.show(@ground.fields[field], text)
     }
-    :prioritize(field, priority) => @ground.board.set_priority(@fields[field], priority)
+    :prioritize(field, priority) => @ground.board.set_priority(@ground.fields[field], priority)
     :ticks(ticks) => @ground.step(ticks)
-    :start_flap => with Hardware = edit @ground.rig { @ground.board.tick() }
+    :start_flap => @ground.start_flaps()
   }
 }
 
@@ -71,7 +66,7 @@ test "healthy wheels end on their latest characters" (setup: Setup, events: List
   for event in events { game.play(event) }
   game.finish()
   expect game.ground.rig.text().bytes == game.wanted
-  expect game.fields.all(field => game.ground.board.has_landed(field))
+  expect game.ground.fields.all(field => game.ground.board.has_landed(field))
 }
 
 // This also shows that no wheel passes a duplicate, since it would be correct as it left that one.
@@ -99,8 +94,7 @@ fn Match.step_and_check_landings(edit self) {
   @ground.rig.settle()
   distances = List.filled_by(6, wheel => @distance(wheel))
   @ground.step()
-  for field in 0..3 {
-    wheels = @ground.board.wheels_of(@fields[field])
+  for wheels in @ground.wheels {
     landed = wheels.count(wheel => distances[wheel] > 0 and @is_correct(wheel))
     if landed == 0 { continue }
     expect wheels.all(wheel => distances[wheel] <= 1)
@@ -141,8 +135,8 @@ test "a score lands together, if its misses come to light before the last flap" 
 
   rows = game.ground.run()
   expect game.ground.rig.text().bytes == game.wanted
-  for field in 0..3 {
-    landings = rows[edges[field]..edges[field + 1]].filter_map(row => row.find_last('#')).sorted()
+  for wheels in game.ground.wheels {
+    landings = wheels.filter_map(wheel => rows[wheel].find_last('#')).sorted()
     [first, .., last] = landings else continue
     expect last - first + 1 == landings.size.ceil_div(setup.motors)
   }
@@ -159,8 +153,8 @@ test "once it's left alone among equals, a field with enough motors doesn't paus
   game.ground.rig.settle()
   game.ground.pulses.clear()
   rows = game.ground.run()
-  for field in 0..3 {
-    moved = rows[edges[field]..edges[field + 1]].filter(row => row.contains("#"))
+  for wheels in game.ground.wheels {
+    moved = wheels.map(wheel => rows[wheel]).filter(row => row.contains("#"))
     if moved.size > setup.motors { continue }
     busy = List.filled_by(rows[0].size, tick => moved.any(row => row[tick] == '#'))
     expect busy.chunks_by(is_busy => is_busy).count(run => run[0]) <= 1

@@ -1,56 +1,8 @@
-// Generated matches on boards with several priorities. The rig itself fails a test that goes over
-// the power limit.
+// Generated matches on boards with several priorities.
 
 import random
-import splitflap { Field }
+import ./generating { Motors, any_text, disturb, five_fields }
 import ./ground { Ground }
-
-// A short alphabet makes for many landings.
-const flaps = "0123"
-
-// The first wheel of each field, and then the end.
-const edges = [0, 5, 8, 10, 12, 13]
-const field_count = 5
-const wheel_count = 13
-
-type Motors = Int where 1 <= it <= 6
-
-data Match { ground: Ground, fields: List<Field> }
-
-fn width(field: Size) -> Size { edges[field + 1] - edges[field] }
-
-fn Match.new(motors: Motors) -> Match {
-  var ground = Ground.new(motors), fields = List<Field>()
-  for field in 0..field_count {
-    fields.push(ground.add_field(List<Str>.filled(width(field), flaps)))
-  }
-
-  ground.run()
-  Match { ground, fields }
-}
-
-fn Match.tick(edit self) -> List<Size> { @ground.rig.step(edit @ground.board).sorted() }
-
-fn any_digits(edit rng: random.Rng, field: Size) -> List<Int> {
-  List.filled_by(width(field), _ => rng.below(flaps.size))
-}
-
-fn any_priority(edit rng: random.Rng) -> Int { [0, 1, 9][rng.below(3)] }
-
-fn text_of(digits: [Int]) -> Text { digits.map(digit => "{digit}").join("") }
-
-// Gives a field a request or a fault, which the seed chooses.
-fn Match.disturb(edit self, field: Size, seed: u32) {
-  var rng = random.new(seed)
-  wheel = edges[field] + rng.below(width(field))
-  match rng.below(10) {
-    0 => @ground.rig.miss(wheel, 1 + rng.below(20))
-    1 => @ground.rig.nudge(wheel)
-    2 => @ground.board.rehome(wheel)
-    3 => @ground.board.set_offset(wheel, rng.below(flaps.size))
-    else => @ground.board.show(@fields[field], text_of(any_digits(edit rng, field)))
-  }
-}
 
 // A field that's wider than the limit may delay others as it lands, so here it's never a lower one.
 // The model below covers those.
@@ -58,28 +10,33 @@ test "higher fields move and report just as if the lower ones were at rest" (
   seed: u32,
   motors: Motors,
 ) {
-  var rng = random.new(seed), busy = Match.new(motors)
-  priorities = List.filled_by(field_count, field => if width(field) > motors {
-    2 + rng.below(2)
-  } else {
-    rng.below(4)
-  })
+  var rng = random.new(seed), busy = five_fields(motors)
+  priorities =
+    busy.wheels.map(wheels => if wheels.size > motors { 2 + rng.below(2) } else { rng.below(4) })
 
-  for field, priority in priorities { busy.ground.board.set_priority(busy.fields[field], priority) }
+  for field, priority in priorities { busy.board.set_priority(busy.fields[field], priority) }
   var quiet = copy busy
   for _ in 0..200 {
     if rng.below(3) == 0 {
-      (field, event) = (rng.below(field_count), u32(rng.below(1_000_000)))
-      busy.disturb(field, event)
-      if priorities[field] >= 2 { quiet.disturb(field, event) }
+      field = rng.below(priorities.size)
+      is_higher = priorities[field] >= 2
+      if rng.below(10) < 4 {
+        event = u32(rng.below(1_000_000))
+        disturb(edit busy, field, event)
+        if is_higher { disturb(edit quiet, field, event) }
+      } else {
+        text = any_text(busy, field, edit rng)
+        busy.board.show(busy.fields[field], text)
+        if is_higher { quiet.board.show(quiet.fields[field], text) }
+      }
     }
 
     (pulsed, pulsed_alone) = (busy.tick(), quiet.tick())
     for field, priority in priorities {
       if priority < 2 { continue }
-      for wheel in edges[field]..edges[field + 1] {
+      for wheel in busy.wheels[field] {
         expect pulsed.has(wheel) == pulsed_alone.has(wheel)
-        expect busy.ground.board.status(wheel) == quiet.ground.board.status(wheel)
+        expect busy.board.status(wheel) == quiet.board.status(wheel)
       }
     }
   }
@@ -88,37 +45,52 @@ test "higher fields move and report just as if the lower ones were at rest" (
 // The rules for healthy wheels, written slowly and plainly.
 data Model {
   motors: Int,
-  shown: List<Int> = List.filled(wheel_count, 0),
-  wanted: List<Int> = List.filled(wheel_count, 0),
-  priorities: List<Int> = List.filled(field_count, 0),
+  // The wheels of each field, and each wheel's flaps, which have no duplicates.
+  wheels: List<List<Size>>,
+  flaps: List<Text>,
+  // The flap that each wheel is on, and the one that it was asked for.
+  shown: List<Size>,
+  wanted: List<Size>,
+  priorities: List<Int>,
   // The fields in the order of their latest changes.
   changed: List<Size> = [],
   landing: Size? = none,
 }
 
-fn Model.show(edit self, field: Size, digits: [Int]) {
-  if @wanted[edges[field]..edges[field + 1]] == digits { return }
-  @wanted[edges[field]..edges[field + 1]].copy_from(digits)
+// Returns a model of a board that's idle on its first flaps.
+fn Model.new(motors: Motors, wheels: [List<Size>], flaps: [Text]) -> Model {
+  zeros = List<Size>.filled(flaps.size, 0)
+  Model { motors, wheels, flaps, shown: zeros, wanted: zeros, priorities: wheels.map(_ => 0) }
+}
+
+fn Model.text(self, field: Size) -> Text {
+  @wheels[field].map(wheel => "{Char(@flaps[wheel][@wanted[wheel]])}").join("")
+}
+
+fn Model.show(edit self, field: Size, text: Str) {
+  if @text(field) == text { return }
+  for position, wheel in @wheels[field] {
+    @wanted[wheel] = @flaps[wheel].find(text[position]) else panic("the wheel has no such flap")
+  }
+
   @changed.retain(other => other != field)
   @changed.push(field)
   if @landing == field { @landing = none }
 }
 
 fn Model.swap(edit self, first: Size, second: Size) {
-  first_had = copy @wanted[edges[first]..edges[first + 1]]
-  second_had = copy @wanted[edges[second]..edges[second + 1]]
+  (first_had, second_had) = (@text(first), @text(second))
   @show(first, second_had)
   @show(second, first_had)
 }
 
-fn Model.to_go(self, wheel: Size) -> Int { (@wanted[wheel] - @shown[wheel]).floor_mod(flaps.size) }
+fn Model.to_go(self, wheel: Size) -> Int {
+  (@wanted[wheel] - @shown[wheel]).floor_mod(@flaps[wheel].size)
+}
 
 // Returns the wheels that have yet to land, with the furthest first.
 fn Model.unlanded(self, field: Size) -> List<Size> {
-  List<Size>
-    .filled_by(width(field), at => edges[field] + at)
-    .filter(wheel => @to_go(wheel) > 0)
-    .sorted_by(wheel => -@to_go(wheel))
+  @wheels[field].filter(wheel => @to_go(wheel) > 0).sorted_by(wheel => -@to_go(wheel))
 }
 
 fn Model.furthest(self, field: Size) -> Int { @to_go(@unlanded(field)[0]) }
@@ -149,7 +121,7 @@ fn Model.tick(edit self) -> List<Size> {
     .filter(field => not @unlanded(field).is_empty())
     .sorted_by(field => (@landing != field, -@priorities[field]))
   var pulsed = List<Size>(), landing: Size? = none
-  var running = List.filled(field_count, 0)
+  var running = List.filled(@wheels.size, 0)
   for place, field in line {
     equals = line[..place].filter(other => @priorities[other] == @priorities[field])
     spare =
@@ -161,68 +133,81 @@ fn Model.tick(edit self) -> List<Size> {
   }
 
   @landing = landing
-  for wheel in pulsed { @shown[wheel] = (@shown[wheel] + 1) % flaps.size }
+  for wheel in pulsed { @shown[wheel] = (@shown[wheel] + 1) % @flaps[wheel].size }
   pulsed.sorted()
+}
+
+// A board and its model, which are given the same calls.
+data Twins { ground: Ground, model: Model }
+
+fn Twins.new(motors: Motors) -> Twins {
+  ground = five_fields(motors)
+  Twins { model: Model.new(motors, ground.wheels, ground.flaps), ground }
+}
+
+fn Twins.show(edit self, field: Size, text: Str) {
+  @model.show(field, text)
+  @ground.board.show(@ground.fields[field], text)
+}
+
+fn Twins.set_any_priority(edit self, field: Size, edit rng: random.Rng) {
+  @model.priorities[field] = [0, 1, 9][rng.below(3)]
+  @ground.board.set_priority(@ground.fields[field], @model.priorities[field])
+}
+
+fn Twins.swap(edit self, first: Size, second: Size) {
+  if @model.wheels[first].size == @model.wheels[second].size {
+    @model.swap(first, second)
+    @ground.board.swap(@ground.fields[first], @ground.fields[second])
+  } else {
+    expect @ground.board.swap(@ground.fields[first], @ground.fields[second]) fails :wrong_width(
+      _, _,
+    )
+  }
+}
+
+fn Twins.tick_and_compare(edit self) {
+  pulsed = @ground.tick().sorted()
+  expect pulsed == @model.tick()
+  for wheel in 0..@model.flaps.size {
+    expect (@ground.board.status(wheel) is :landed)
+      == (@model.to_go(wheel) == 0 and not pulsed.has(wheel))
+  }
 }
 
 test "a board moves and reports as the model does, and ends on its text" (
   seed: u32,
   motors: Motors,
 ) {
-  var rng = random.new(seed), game = Match.new(motors), model = Model { motors }
+  var rng = random.new(seed), twins = Twins.new(motors)
+  fields = twins.ground.fields.size
   pause = 2 + rng.below(6)
   for tick in 0..150 {
     while tick < 100 and rng.below(pause) == 0 {
-      field = rng.below(field_count)
+      field = rng.below(fields)
       if rng.below(3) == 0 {
-        model.priorities[field] = any_priority(edit rng)
-        game.ground.board.set_priority(game.fields[field], model.priorities[field])
+        twins.set_any_priority(field, edit rng)
       } else {
-        digits = any_digits(edit rng, field)
-        model.show(field, digits)
-        game.ground.board.show(game.fields[field], text_of(digits))
+        twins.show(field, any_text(twins.ground, field, edit rng))
       }
     }
 
-    while tick < 100 and rng.below(pause) == 0 {
-      (first, second) = (rng.below(field_count), rng.below(field_count))
-      edit board = game.ground.board
-      if width(first) == width(second) {
-        model.swap(first, second)
-        board.swap(game.fields[first], game.fields[second])
-      } else {
-        expect board.swap(game.fields[first], game.fields[second]) fails :wrong_width(_, _)
-      }
-    }
-
-    pulsed = game.tick()
-    expect pulsed == model.tick()
-    for wheel in 0..wheel_count {
-      expect (game.ground.board.status(wheel) is :landed)
-        == (model.to_go(wheel) == 0 and not pulsed.has(wheel))
-    }
+    while tick < 100 and rng.below(pause) == 0 { twins.swap(rng.below(fields), rng.below(fields)) }
+    twins.tick_and_compare()
   }
 
-  expect game.ground.board.is_idle() and game.ground.rig.text() == text_of(model.wanted)
+  expect twins.ground.board.is_idle()
+  expect twins.ground.rig.text()
+    == List.filled_by(fields, field => twins.model.text(field)).join("")
 }
 
 test "the motors that a landing leaves are shared as in the model, whoever is waiting" (seed: u32) {
-  motors: Motors = each(2, 3, 4)
-  var rng = random.new(seed), game = Match.new(motors), model = Model { motors }
-  model.show(0, [1; 5])
-  game.ground.board.show(game.fields[0], "11111")
-  expect game.tick() == model.tick()
+  var rng = random.new(seed), twins = Twins.new(each(2, 3, 4))
+  fields = twins.ground.fields.size
+  twins.show(0, "11111")
+  twins.tick_and_compare()
 
-  for field in 0..field_count {
-    model.priorities[field] = any_priority(edit rng)
-    game.ground.board.set_priority(game.fields[field], model.priorities[field])
-  }
-
-  for field in 1..field_count {
-    digits = any_digits(edit rng, field)
-    model.show(field, digits)
-    game.ground.board.show(game.fields[field], text_of(digits))
-  }
-
-  while not game.ground.board.is_idle() { expect game.tick() == model.tick() }
+  for field in 0..fields { twins.set_any_priority(field, edit rng) }
+  for field in 1..fields { twins.show(field, any_text(twins.ground, field, edit rng)) }
+  while not twins.ground.board.is_idle() { twins.tick_and_compare() }
 }

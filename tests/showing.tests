@@ -1,5 +1,5 @@
 import bytes
-import splitflap { Alphabet, BadOffset, BadText, Board, Hardware, TooManyAlphabets }
+import splitflap { Alphabet, BadOffset, BadText, Board, TooManyAlphabets }
 import ./ground { Ground, digits }
 
 test "wheels with different alphabets show a text, wherever they start" {
@@ -57,7 +57,7 @@ test "the latest request wins, even if it comes in the middle of a flap" {
   field = ground.add_field([digits])
   ground.board.show(field, "9")
   ground.step(each(0..10))
-  with Hardware = edit ground.rig { ground.board.tick() }
+  ground.start_flaps()
   latest = "{each(0..10)}"
   ground.board.show(field, latest)
   ground.rig.run(edit ground.board)
@@ -68,10 +68,7 @@ test "ticking too often starts no more motors" {
   var ground = Ground.new(2)
   field = ground.add_field([digits, digits, digits])
   ground.board.show(field, "999")
-  with Hardware = edit ground.rig {
-    for _ in 0..5 { ground.board.tick() }
-  }
-
+  for _ in 0..5 { ground.start_flaps() }
   expect ground.rig.moving == [0, 1]
 }
 

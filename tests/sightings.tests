@@ -1,7 +1,6 @@
 // Generated runs of calls and slips, which check when a sighting may change an offset.
 
 import random
-import splitflap { Field }
 import ./ground { Ground }
 
 const flaps = "abacd"
@@ -11,24 +10,23 @@ fn any_character(edit rng: random.Rng) -> Char { Char(flaps[rng.below(flaps.size
 // Two fields of one wheel each, with what the rule for sightings needs to know of them.
 data Pair {
   ground: Ground,
-  fields: [Field; 2],
   wanted: [Char; 2] = ['a', 'a'],
   needs_rehoming: [Bool; 2] = [false, false],
 }
 
 fn Pair.new(motors: Size) -> Pair {
   var ground = Ground.new(motors)
-  fields = [ground.add_field([flaps]), ground.add_field([flaps], showing: 3)]
-  Pair { ground, fields }
+  for showing in [0, 3] { _ = ground.add_field([flaps], showing) }
+  Pair { ground }
 }
 
 fn Pair.request(edit self, wheel: Size, edit rng: random.Rng) {
   if rng.below(2) == 0 {
     @wanted[wheel] = any_character(edit rng)
-    @ground.board.show(@fields[wheel], "{@wanted[wheel]}")
+    @ground.board.show(@ground.fields[wheel], "{@wanted[wheel]}")
   } else {
     @wanted.swap(0, 1)
-    @ground.board.swap(@fields[wheel], @fields[1 - wheel])
+    @ground.board.swap(@ground.fields[wheel], @ground.fields[1 - wheel])
   }
 }
 

@@ -1,5 +1,6 @@
 import random
-import splitflap { Field, Hardware }
+import splitflap { Field }
+import ./generating { Motors, any_text, disturb }
 import ./ground { Ground, digits }
 
 // Returns a board that's idle with one field on "12" and another on "07".
@@ -142,35 +143,20 @@ const layouts: List<List<Text>> = [
   ["bac", "bcabca", "adcb"],
 ]
 
-type Motors = Int where 1 <= it <= 7
-
-// Gives a wheel a fault or a repair, which the seed chooses.
-fn disturb(edit ground: Ground, seed: u32) {
-  var rng = random.new(seed)
-  wheel = rng.below(9)
-  match rng.below(4) {
-    0 => ground.rig.miss(wheel, 1 + rng.below(20))
-    1 => ground.rig.nudge(wheel)
-    2 => ground.board.rehome(wheel)
-    else => ground.board.set_offset(wheel, rng.below(3))
-  }
-}
-
 test "a swap moves the wheels just as sending both texts again would" (seed: u32, motors: Motors) {
-  var rng = random.new(seed), swapped = Ground.new(motors), fields = List<Field>()
+  var rng = random.new(seed), swapped = Ground.new(motors)
   for layout in layouts {
     field = swapped.add_field(layout.map(flaps => flaps[..]), showing: rng.below(3))
     swapped.board.set_priority(field, rng.below(2))
-    fields.push(field)
   }
 
+  fields = copy swapped.fields
   var resent = copy swapped, texts: List<Text> = ["acb", "dac", "bba"]
   for _ in 0..300 {
     (first, second) = (rng.below(3), rng.below(3))
     match rng.below(8) {
       0 => {
-        texts[first].clear()
-        for flaps in layouts[first] { texts[first].push(flaps[rng.below(flaps.size)]) }
+        texts[first] = any_text(swapped, first, edit rng)
         swapped.board.show(fields[first], texts[first])
         resent.board.show(fields[first], texts[first])
       }
@@ -182,10 +168,10 @@ test "a swap moves the wheels just as sending both texts again would" (seed: u32
       1 | 2 => expect swapped.board.swap(fields[first], fields[second]) fails :no_flap(_, 'd')
       3 => {
         event = u32(rng.below(1_000_000))
-        disturb(edit swapped, event)
-        disturb(edit resent, event)
+        disturb(edit swapped, first, event)
+        disturb(edit resent, first, event)
       }
-      else => expect start_flaps(edit swapped) == start_flaps(edit resent)
+      else => expect next_flaps(edit swapped) == next_flaps(edit resent)
     }
 
     expect swapped.board.is_idle() == resent.board.is_idle()
@@ -200,8 +186,8 @@ fn fits(text: Str, field: Size) -> Bool {
 }
 
 // Returns the wheels that a tick pulses, and leaves them moving, so that calls come in mid-flap.
-fn start_flaps(edit ground: Ground) -> List<Size> {
+fn next_flaps(edit ground: Ground) -> List<Size> {
   ground.rig.settle()
-  with Hardware = edit ground.rig { ground.board.tick() }
+  ground.start_flaps()
   ground.rig.moving
 }
