@@ -1,3 +1,5 @@
+// Which alphabets are refused because one of their characters is several.
+
 import splitflap { Alphabet, CompoundCharacter }
 import ./ground { Ground, digits }
 

@@ -1,3 +1,5 @@
+// When a wheel is in doubt, and what ends that.
+
 import splitflap { Field }
 import ./ground { Ground, digits }
 

@@ -1,3 +1,5 @@
+// Missed flaps, jams, stuck sensors and patience.
+
 import splitflap { Status }
 import ./ground { Ground, digits }
 

@@ -1,3 +1,5 @@
+// How a field's wheels land together, and how fields of one priority share the motors.
+
 import ./generating { Motors }
 import ./ground { Ground, digits }
 

@@ -1,5 +1,8 @@
+// How fields of different priorities share the motors.
+
 import random
 import splitflap { BadPriority, Field }
+import ./generating { Motors, any_text, disturb, five_fields }
 import ./ground { Ground, digits }
 
 test "a priority starts at 0, moves nothing, and lasts until it's set again" {
@@ -287,5 +290,43 @@ test "a clock shows every second, with a long message every half minute" {
     ground.board.show(clock, time)
     ground.step(10)
     expect ground.rig.text().starts_with(time)
+  }
+}
+
+// A field that's wider than the limit may delay others as it lands, so here it's never a lower one.
+// model.tests covers those.
+test "higher fields move and report just as if the lower ones were at rest" (
+  seed: u32,
+  motors: Motors,
+) {
+  var rng = random.new(seed), busy = five_fields(motors)
+  priorities =
+    busy.wheels.map(wheels => if wheels.size > motors { 2 + rng.below(2) } else { rng.below(4) })
+
+  for field, priority in priorities { busy.board.set_priority(busy.fields[field], priority) }
+  var quiet = copy busy
+  for _ in 0..200 {
+    if rng.below(3) == 0 {
+      field = rng.below(priorities.size)
+      is_higher = priorities[field] >= 2
+      if rng.below(10) < 4 {
+        event = u32(rng.below(1_000_000))
+        disturb(edit busy, field, event)
+        if is_higher { disturb(edit quiet, field, event) }
+      } else {
+        text = any_text(busy, field, edit rng)
+        busy.board.show(busy.fields[field], text)
+        if is_higher { quiet.board.show(quiet.fields[field], text) }
+      }
+    }
+
+    (pulsed, pulsed_alone) = (busy.tick(), quiet.tick())
+    for field, priority in priorities {
+      if priority < 2 { continue }
+      for wheel in busy.wheels[field] {
+        expect pulsed.has(wheel) == pulsed_alone.has(wheel)
+        expect busy.board.status(wheel) == quiet.board.status(wheel)
+      }
+    }
   }
 }

@@ -1,3 +1,5 @@
+// Adding fields, asking for text and refusing it.
+
 import bytes
 import splitflap { Alphabet, BadOffset, BadText, Board, TooManyAlphabets }
 import ./ground { Ground, digits }

@@ -1,3 +1,5 @@
+// Swapping two fields' texts.
+
 import random
 import splitflap { Field }
 import ./generating { Motors, any_text, disturb }

@@ -1,46 +1,9 @@
-// Generated matches on boards with several priorities.
+// A plain model of priorities, landings and swaps, and generated matches that compare a board with
+// it. The model calls nothing in the driver, so that no slip can change both.
 
 import random
-import ./generating { Motors, any_text, disturb, five_fields }
+import ./generating { Motors, any_text, five_fields }
 import ./ground { Ground }
-
-// A field that's wider than the limit may delay others as it lands, so here it's never a lower one.
-// The model below covers those.
-test "higher fields move and report just as if the lower ones were at rest" (
-  seed: u32,
-  motors: Motors,
-) {
-  var rng = random.new(seed), busy = five_fields(motors)
-  priorities =
-    busy.wheels.map(wheels => if wheels.size > motors { 2 + rng.below(2) } else { rng.below(4) })
-
-  for field, priority in priorities { busy.board.set_priority(busy.fields[field], priority) }
-  var quiet = copy busy
-  for _ in 0..200 {
-    if rng.below(3) == 0 {
-      field = rng.below(priorities.size)
-      is_higher = priorities[field] >= 2
-      if rng.below(10) < 4 {
-        event = u32(rng.below(1_000_000))
-        disturb(edit busy, field, event)
-        if is_higher { disturb(edit quiet, field, event) }
-      } else {
-        text = any_text(busy, field, edit rng)
-        busy.board.show(busy.fields[field], text)
-        if is_higher { quiet.board.show(quiet.fields[field], text) }
-      }
-    }
-
-    (pulsed, pulsed_alone) = (busy.tick(), quiet.tick())
-    for field, priority in priorities {
-      if priority < 2 { continue }
-      for wheel in busy.wheels[field] {
-        expect pulsed.has(wheel) == pulsed_alone.has(wheel)
-        expect busy.board.status(wheel) == quiet.board.status(wheel)
-      }
-    }
-  }
-}
 
 // The rules for healthy wheels, written slowly and plainly.
 data Model {
