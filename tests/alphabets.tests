@@ -10,7 +10,7 @@ test "an alphabet is refused if a football, a flag or a letter is two Unicode ch
   expect Alphabet.new(" A\u{C9}BC").flaps == [' ', 'A', '\u{C9}', 'B', 'C']
 }
 
-test "that refusal gives the first such flap, even if the number of flaps is bad too" {
+test "a refusal gives the first compound character, even if the number of flaps is bad too" {
   flap = each(0, 255, 256, 1000)
   typed = "\u{C9}".repeat(flap) + "E\u{301}".repeat(each(1, 2))
   expect Alphabet.new(typed) fails CompoundCharacter { flap: flap }

@@ -23,7 +23,7 @@ test "fields move side by side if there are motors for both landings" {
   expect ground.change(clock, "12") == ["####", "...#", ".#..", "##.."]
 }
 
-test "otherwise they go in the order that they were asked for" {
+test "fields go in the order that they were asked for, if there aren't motors for all" {
   var ground = Ground.new(3)
   period = ground.add_field([digits])
   clock = ground.add_field([digits; 2])

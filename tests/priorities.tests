@@ -36,7 +36,7 @@ test "a higher field takes the motors from one that's moving" {
   expect ground.run() == ["##...###", "##...###", "..###...", "..###..."]
 }
 
-test "an equal field doesn't" {
+test "an equal field doesn't take the motors from one that's moving" {
   priority = each(0, 9)
   var ground = Ground.new(2)
   message = ground.add_zeros(2, priority)
@@ -134,7 +134,7 @@ test "a landing is reported though a higher field takes every motor" {
   expect ground.run() == ["#.........", ".#########"]
 }
 
-test "so is a jam, which takes as many pulses as it would alone" {
+test "a jam is reported though a higher field takes every motor, after its usual pulses" {
   var ground = Ground.new(1)
   message = ground.add_zeros(1)
   score = ground.add_zeros(1, priority: 1)
@@ -148,7 +148,7 @@ test "so is a jam, which takes as many pulses as it would alone" {
   expect ground.run() == ["#####...#############...", ".....###.............###"]
 }
 
-test "so is the landing of a field that was sent behind an equal in mid-flap" {
+test "a landing is reported though its field was sent behind an equal in mid-flap" {
   var ground = Ground.new(1)
   score = ground.add_zeros(1)
   clock = ground.add_zeros(1)
@@ -189,7 +189,7 @@ test "a landing that has begun goes ahead of every priority" {
 
 type Change = new_text | one_wheel_fewer | rehome | new_offset
 
-test "a change takes that right away, even if it adds no flaps" {
+test "a landing loses its place at the front if it's changed, even with no added flaps" {
   var (ground, message, score) = mid_landing()
   ground.show(score, "1")
   edit board = ground.board
@@ -203,7 +203,7 @@ test "a change takes that right away, even if it adds no flaps" {
   expect ground.run()[6].starts_with(".#.")
 }
 
-test "so does a wheel that fails to leave home, until the landing begins again" {
+test "a landing loses its place if a wheel fails to leave home, until it begins again" {
   var ground = Ground.new(2)
   message = ground.add_zeros(5)
   score = ground.add_zeros(1, priority: 1)
@@ -214,7 +214,7 @@ test "so does a wheel that fails to leave home, until the landing begins again" 
   expect ground.run() == ["#.#..", "#....", "..#..", "...#.", "...#.", ".#..#"]
 }
 
-test "so does an overdue home, or a jam" {
+test "a landing loses its place at the front if a home is overdue, or a wheel jams" {
   var ground = Ground.new(1, patience: 0)
   message = ground.add_zeros(3)
   score = ground.add_zeros(1, priority: 1)
@@ -266,7 +266,7 @@ test "a landing's equal waits behind it, though a higher field is waiting too" {
   expect pulses_around_a_landing("22", "0") == [[0, 1], [2], [5, 6], [3, 4], [3, 4]]
 }
 
-test "the spare motor then goes to a lower field, unless the equal fits on it" {
+test "a landing's spare motor goes to a lower field, unless the landing's equal fits on it" {
   expect pulses_around_a_landing("22", "1") == [[0, 1], [2, 7], [5, 6], [3, 4], [3, 4]]
   expect pulses_around_a_landing("02", "1") == [[0, 1], [2, 4], [5, 6], [4, 7]]
 }

@@ -61,7 +61,7 @@ test "swapping equal texts, or a field with itself, isn't a change" {
   expect ground.run() == ["#####.....", "#####.....", ".....#####", ".....#####"]
 }
 
-test "nor is it if the equal texts are on different flaps" {
+test "swapping equal texts isn't a change, even if they're on different flaps" {
   var ground = Ground.new(1)
   left = ground.add_field(["aba"])
   right = ground.add_field(["bca"])
