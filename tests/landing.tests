@@ -55,8 +55,7 @@ test "a field goes to the back for a change or a rehoming, and for nothing else"
     :rehome => ground.board.rehome(0)
   }
 
-  expect ground.rig.step(edit ground.board)
-    == if call is :same_offset | :same_sighting { [1] } else { [2] }
+  expect ground.tick() == if call is :same_offset | :same_sighting { [1] } else { [2] }
 }
 
 // The second wheel has the furthest to go that any wheel can.
@@ -127,6 +126,24 @@ test "a field that never stops changing doesn't starve another" {
   }
 
   expect ground.rig.text().ends_with("35")
+}
+
+// Returns what a clock shows after the tick for 5:25.4, if each tick is a tenth of a second.
+fn clock_with_tenths(widths: [Size]) -> Text {
+  var ground = Ground.new(8)
+  fields = widths.map(width => ground.add_zeros(width))
+  for tenths in 1..=3254 {
+    time = "{(tenths / 600).zero_pad(2)}{(tenths % 600).zero_pad(3)}"
+    for at, field in fields { ground.show(field, time[widths[..at].sum()..][..widths[at]]) }
+    ground.tick()
+  }
+
+  ground.rig.text()
+}
+
+test "a clock that changes every tick keeps time only if its tenths have their own field" {
+  expect clock_with_tenths([5]) == "00998"
+  expect clock_with_tenths([4, 1]) == "05254"
 }
 
 type Digit = Int where 0 <= it <= 9

@@ -192,6 +192,28 @@ test "a wheel that has been sent on from its first landing learns its offset onc
   expect ground.board.learn_offset(0, '8') == :certain and ground.board.offset(0) == 3
 }
 
+test "a slip after rehoming is learned as an offset, until the wheel is rehomed and seen again" {
+  var ground = Ground.new(8)
+  score = ground.add_zeros(1)
+  ground.change(score, "5")
+  ground.board.rehome(0)
+  ground.step(7)
+  expect ground.seen() == '2'
+  ground.rig.miss(0, 1)
+  ground.run()
+  expect ground.seen() == '4'
+  expect ground.board.learn_offset(0, '4') == :certain and ground.board.offset(0) == 9
+  ground.run()
+  expect ground.seen() == '5'
+
+  ground.board.rehome(0)
+  ground.run()
+  expect ground.seen() == '6'
+  expect ground.board.learn_offset(0, '6') == :certain and ground.board.offset(0) == 0
+  ground.run()
+  expect ground.seen() == '5'
+}
+
 // The rest are generated runs of calls and slips, which check when a sighting may change an offset.
 
 const pair_flaps = "abacd"

@@ -293,6 +293,21 @@ test "a clock shows every second, with a long message every half minute" {
   }
 }
 
+test "a countdown can keep a lower field one flap short for all of its 40 minutes" {
+  var ground = Ground.new(8)
+  clock = ground.add_field([" 0123456789"; 4])
+  message = ground.add_field([" ABCDEFGHIJKLMNOPQRSTUVWXYZ"; 9])
+  ground.board.set_priority(clock, 1)
+  ground.change(clock, "4000")
+  ground.show(message, "ABANDONED")
+  for left in reverse 0..40 * 60 {
+    ground.show(clock, "{(left / 60).zero_pad(2)}{(left % 60).zero_pad(2)}", ticks: 10)
+    expect not ground.board.has_landed(message)
+  }
+
+  expect ground.rig.text() == "0000" + " A MCNMDC"
+}
+
 // A field that's wider than the limit may delay others as it lands, so here it's never a lower one.
 // model.tests covers those.
 test "higher fields move and report just as if the lower ones were at rest" (

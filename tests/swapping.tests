@@ -77,6 +77,14 @@ test "swapping twice before a tick starts no motor" {
   expect ground.run() == ["", "", "", ""] and ground.rig.text() == "1207"
 }
 
+test "swapping twice before a tick sends both fields behind their equals" {
+  var ground = Ground.new(1)
+  fields = [ground.add_zeros(1), ground.add_zeros(1), ground.add_zeros(1)]
+  for at, text in ["2", "3", "1"] { ground.show(fields[at], text) }
+  for _ in 0..2 { ground.board.swap(fields[0], fields[1]) }
+  expect ground.run_for_pulses() == [[2], [0], [0], [1], [1], [1]]
+}
+
 test "fields of different widths can't be swapped" {
   var (ground, home, _) = half_time(motors: 4)
   clock = ground.add_zeros(3)
@@ -128,6 +136,17 @@ test "a swap is refused whole if either text has a character that its new wheel 
   ground.board.swap(period, score)
   ground.run()
   expect ground.rig.text() == "1032"
+}
+
+test "if neither text fits, a swap is refused for the one that's going to the first field" {
+  var ground = Ground.new(8)
+  left = ground.add_field(["{digits}A", digits])
+  right = ground.add_field([digits, "{digits}B"])
+  ground.change(left, "A1")
+  ground.change(right, "2B")
+  expect ground.board.swap(left, right) fails :no_flap(1, 'B')
+  expect ground.board.swap(right, left) fails :no_flap(0, 'A')
+  expect ground.board.is_idle()
 }
 
 test "fields with no wheels can be swapped" {
