@@ -3,7 +3,7 @@
 
 pub module
 
-part driver/terms, proofs/board
+part driver/failures, driver/requests, driver/terms, proofs/board
 
 import ./driver/alphabet as alphabets
 import ./driver/history { Event, follows, with_event }
@@ -12,8 +12,6 @@ import ./driver/queue { Priority, Queue, max_priority }
 import ./driver/wheel { Wheel, unknown_lag }
 
 pub type Alphabet = alphabets.Alphabet
-pub type BadFlapCount = alphabets.BadFlapCount
-pub type CompoundCharacter = alphabets.CompoundCharacter
 
 // The motors and sensors. Wheels are numbered from 0, in the order that they were added.
 pub port Hardware {
@@ -115,26 +113,6 @@ pub type Board {
 
 // A wheel names its alphabet in one byte.
 const max_alphabets = 256
-
-pub data TooManyAlphabets {}
-
-pub TooManyAlphabets is Shown {
-  fn text(self) -> Text { "a board has at most {max_alphabets} different alphabets" }
-}
-
-// Widths and positions count characters, and a field's first position is 0.
-pub type BadText =
-  | wrong_width(wheels: Size, characters: Size)
-  | no_flap(position: Size, character: Char)
-
-pub BadText is Shown {
-  fn text(self) -> Text {
-    match self {
-      :wrong_width(wheels, characters) => "the text's width is {characters}, not {wheels}"
-      :no_flap(position, character) => "the wheel at position {position} has no '{character}'"
-    }
-  }
-}
 
 // `patience` is how many wasted pulses a wheel is forgiven before it's taken to be jammed.
 pub fn Board.new(motor_limit: MotorLimit, patience: u8 = 8) -> Board {
@@ -263,108 +241,7 @@ pub fn Board.swap(edit self, first: Field, second: Field) fails BadText uses not
   @aim(second, second_targets)
 }
 
-fn Board.latest_text(self, field: Field) -> List<Char> {
-  spec span = @spans[field.index]
-  claim result.size == span.end - span.first
-  claim every position, character in result { character == @requested(span.first + position) }
-
-  Span { first, end } = @spans[field.index]
-  @wheels[first..end].map(wheel => @alphabets[wheel.alphabet_index].flaps[wheel.target])
-}
-
-// Sends each of a field's wheels to a flap. It's a change unless they were all going there already.
-fn Board.aim(edit self, field: Field, targets: [u8]) {
-  proved require field.index < @spans.size
-  spec span = old @spans[field.index]
-  proved require targets.size == span.end - span.first
-  proved require every position, target in targets {
-    @alphabet_of(span.first + position).is_first(target)
-  }
-
-  claim @has_same_wheels_but_for_text(old self)
-  claim every number, wheel in @wheels {
-    if span.first <= number < span.end {
-      was = (old @wheels)[number]
-      wheel.target == targets[number - span.first]
-        and wheel.has_moved_on()
-          == (was.has_moved_on() or (was.has_landed() and wheel.target != was.target))
-    } else {
-      @has_same_wheel(old self, number)
-    }
-  }
-
-  spec is_same_text = every position, target in targets {
-    (old @wheels)[span.first + position].target == target
-  }
-
-  claim if is_same_text {
-    identical(self, old self)
-  } else {
-    every index, rank in @queue.ranks {
-      index == field.index
-        or (rank == (old @queue.ranks)[index]
-          and rank.changed_at < @queue.ranks[field.index].changed_at)
-    }
-  }
-
-  first = @spans[field.index].first
-  var is_changed = false
-  for position, target in targets {
-    invariant every number, each in @wheels {
-      each.alphabet_index == (old @wheels)[number].alphabet_index
-        and each.target
-          == if first <= number < first + position {
-            targets[number - first]
-          } else {
-            (old @wheels)[number].target
-          }
-    }
-
-    edit wheel = @wheels[first + position]
-    if wheel.target != target {
-      wheel.aim(@alphabets[wheel.alphabet_index], target)
-      is_changed = true
-    }
-  }
-
-  prove is_changed == not is_same_text
-  if is_changed { @queue.note_change(field.index) }
-}
-
-// Finds a flap for each character on its own wheel.
-fn Board.flaps_for(self, field: Field, characters: [Char]) -> List<u8> fails BadText {
-  spec span = @spans[field.index]
-  claim succeeds == @can_show(span, characters)
-  claim if succeeds {
-    result.size == characters.size and every position, flap in result {
-      @flaps_of(span.first + position).get(flap) == characters[position]
-        and @alphabet_of(span.first + position).is_first(flap)
-    }
-  }
-
-  Span { first, end } = @spans[field.index]
-  if characters.size != end - first { fail :wrong_width(end - first, characters.size) }
-
-  var flaps = List<u8>()
-  for position, character in characters {
-    flap = @alphabet_of(first + position).find(character) else fail :no_flap(position, character)
-    flaps.push(flap)
-  }
-
-  flaps
-}
-
-fn Board.alphabet_of(self, wheel: Size) -> read Alphabet {
-  @alphabets[@wheels[wheel].alphabet_index]
-}
-
 pub fn Board.priority(self, field: Field) -> Int { @queue.priority(field.index) }
-
-pub data BadPriority { priority: Int }
-
-pub BadPriority is Shown {
-  fn text(self) -> Text { "a priority is 0 to {max_priority}, not {@priority}" }
-}
 
 // From the next tick, the field gets motors before any of a lower priority. This isn't a change, so
 // its place among its equals is still that of its latest change.
@@ -868,26 +745,6 @@ pub fn Board.rehome(edit self, wheel: Size) {
   @histories = proof_only(@histories.with_item_at(wheel, []))
 }
 
-fn Board.field_of(self, wheel: Size) -> Field {
-  require wheel < @wheels.size
-  claim result.index < @spans.size
-    and @spans[result.index].first <= wheel < @spans[result.index].end
-
-  Field { index: @spans.partition_point(span => span.end <= wheel) }
-}
-
-pub type BadSighting = not_landed | no_flap(Char) | needs_rehoming
-
-pub BadSighting is Shown {
-  fn text(self) -> Text {
-    match self {
-      :not_landed => "the wheel hasn't landed"
-      :no_flap(character) => "the wheel has no '{character}'"
-      :needs_rehoming => "the wheel may have slipped, so rehome it first"
-    }
-  }
-}
-
 // An offset is `ambiguous` if the character that was seen has a duplicate that fits as well.
 pub type Calibration = certain | ambiguous
 
@@ -937,14 +794,6 @@ pub fn Board.offset(self, wheel: Size) -> u8 {
   @wheels[wheel].offset
 }
 
-pub data BadOffset { offset: Int, flaps: Size }
-
-pub BadOffset is Shown {
-  fn text(self) -> Text {
-    "a wheel of {@flaps} flaps can't have an offset of {@offset}"
-  }
-}
-
 // Restores an offset that was saved from `offset`.
 pub fn Board.set_offset(edit self, wheel: Size, offset: Int) fails BadOffset {
   require wheel < @wheels.size
@@ -956,11 +805,4 @@ pub fn Board.set_offset(edit self, wheel: Size, offset: Int) fails BadOffset {
   flaps = @alphabet_of(wheel).flaps.size
   if not 0 <= offset < flaps { fail BadOffset { offset, flaps } }
   @change_offset(wheel, u8(offset))
-}
-
-fn Board.change_offset(edit self, number: Size, offset: u8) {
-  if @wheels[number].offset == offset { return }
-  @queue.note_change(@field_of(number).index)
-  edit wheel = @wheels[number]
-  wheel.set_offset(@alphabets[wheel.alphabet_index], offset)
 }
