@@ -1,0 +1,284 @@
+// The insides of `Board.tick`, which checks the flaps that have stopped and then starts the next.
+
+part of splitflap
+
+// This comes first, so that a report doesn't have to wait for its field to get motors again.
+fn Board.check_flaps(edit self) {
+  claim @moving_count == 0 and @queue.fields.size == old @queue.fields.size
+  claim before Hardware.is_home(number) {
+    number < old @wheels.size and not Hardware.is_home(number) called
+  }
+
+  claim @has_same_setup(old self) and @has_only_read(old self)
+
+  for slot in 0..@moving_count {
+    invariant @has_same_setup(old self) and @has_only_read(old self)
+    invariant every earlier in 0..slot { @is_checked(@spans[@moving[earlier]]) }
+
+    field = @moving[slot]
+    has_fault = @read_sensors(@spans[field])
+    if has_fault { @queue.note_fault(field) }
+  }
+
+  @moving_count = 0
+}
+
+fn Board.start_flaps(edit self) {
+  proved require @moving_count == 0
+  claim Hardware.pulse.calls.size <= old @motor_limit
+  claim before Hardware.is_home(number) {
+    number < old @wheels.size
+      and (old @wheels)[number].needs_reading()
+      and not Hardware.is_home(number) called
+      and not Hardware.pulse(number) called
+  }
+
+  claim before Hardware.pulse(number) {
+    number < old @wheels.size and not Hardware.pulse(number) called
+  }
+
+  claim @has_same_setup(old self)
+  claim every number in 0..@wheels.size { @has_noted(old self, number, exchange_with(number)) }
+  claim every span in @spans {
+    if has_pulsed_any(span.first, span.end) { @has_paced(span) }
+  }
+
+  claim @queue.fields.size <= old @queue.fields.size
+  claim @queue.fields.is_empty() or @has_moved(@queue.fields[0])
+  claim terminates
+
+  var supply = Supply.new(@motor_limit), place: Size = 0
+  while place < @queue.fields.size and supply.spare > 0 {
+    decreases @queue.fields.size - place
+
+    // Each pulse uses up a spare motor.
+    invariant Hardware.pulse.calls.size + supply.spare <= @motor_limit
+    invariant if place == 0 { supply.spare == @motor_limit } else { @has_moved(@queue.fields[0]) }
+    invariant every number in 0..@wheels.size {
+      @has_noted(old self, number, exchange_with(number))
+    }
+
+    invariant every each in @spans {
+      if has_pulsed_any(each.first, each.end) { @has_paced(each) }
+    }
+
+    invariant every later in place..@queue.fields.size {
+      is_untouched(@spans[@queue.fields[later]])
+    }
+
+    invariant every later in place..@queue.fields.size { @is_checked(@spans[@queue.fields[later]]) }
+
+    spec span = @spans[@queue.fields[place]]
+    prove every each in @spans {
+      each == span or each.end <= span.first or span.end <= each.first
+    }
+
+    // Any of this field's wheels may still be pulsed.
+    prove every number: Size {
+      not span.first <= number < span.end
+        or (number < old @wheels.size and not Hardware.pulse(number) called)
+    }
+
+    prove is_untouched(span)
+    spec earlier = self
+
+    place = @advance(place, edit supply)
+    prove every number in 0..@wheels.size {
+      span.first <= number < span.end
+        or (identical(@wheels[number], earlier.wheels[number])
+          and @histories[number] == earlier.histories[number])
+    }
+
+    prove every number in span.first..span.end {
+      @has_noted(old self, number, exchange_with(number))
+    }
+
+    prove every number in 0..@wheels.size { @has_noted(old self, number, exchange_with(number)) }
+  }
+}
+
+// Gives the field at one place in line its part of a tick, or takes it out if it has finished.
+// Returns the place of the next field that could move.
+fn Board.advance(edit self, place: Size, edit supply: Supply) -> Size {
+  proved require @moving_count <= place < @queue.fields.size
+  proved require supply.free <= supply.spare <= @motor_limit
+  proved require @is_checked(@spans[@queue.fields[place]])
+  spec line = old @queue.fields
+  spec span = (old @spans)[line[place]]
+  claim place <= result <= @queue.fields.size
+    and @queue.fields.size == line.size - Int(result == place)
+  claim every at, field in @queue.fields {
+    field == line[if result == place and at >= place { at + 1 } else { at }]
+  }
+
+  claim before Hardware.is_home(number) {
+    span.first <= number < span.end
+      and (old @wheels)[number].needs_reading()
+      and not Hardware.is_home(number) called
+      and not Hardware.pulse called
+  }
+
+  claim before Hardware.pulse(number) {
+    span.first <= number < span.end and not Hardware.pulse(number) called
+  }
+
+  claim Hardware.pulse.calls.size <= old supply.spare
+  claim Hardware.pulse.calls.size == old supply.spare - supply.spare
+  claim supply.free <= supply.spare <= old supply.spare
+  claim every other, each in @spans {
+    other == line[place] or @is_checked(each) == (old self).is_checked(each)
+  }
+
+  claim result > place or supply == old supply
+  claim @moving_count <= result
+  claim identical(@spans, old @spans)
+    and identical(@queue.ranks, old @queue.ranks)
+    and @patience == old @patience
+    and @motor_limit == old @motor_limit
+  claim @has_same_setup(old self) and @has_same_other_fields(old self, span)
+  claim every number: Size {
+    span.first <= number < span.end
+      or not (Hardware.is_home(number) called or Hardware.pulse(number) called)
+  }
+
+  claim every number in 0..@wheels.size { @has_noted(old self, number, exchange_with(number)) }
+  claim if has_pulsed_any(span.first, span.end) { @has_paced(span) }
+  claim if place == 0 and result > 0 and old supply.spare == @motor_limit {
+    has_pulsed_any(span.first, span.end)
+  }
+
+  proof queue.is_no_longer_than_board(@queue)
+  field = @queue.fields[place]
+  Span { first, end } = @spans[field]
+  var survey = Survey.of(@wheels[first..end])
+  if survey.longest_lag == unknown_lag {
+    // A new or rehomed wheel gets its first reading when its field's turn comes.
+    _ = @read_sensors(@spans[field])
+    survey = Survey.of(@wheels[first..end])
+  }
+
+  prove @has_only_read(old self)
+  prove every number in first..end { not @wheels[number].needs_reading() }
+  if survey.unfinished == 0 {
+    @queue.remove(place)
+    return place
+  }
+
+  if not @queue.is_right_behind_an_equal(place) {
+    // A landing that leaves any motors is in its last tick, so it holds its own for just that one.
+    supply = Supply.new(supply.spare, ticks_held: Int(@queue.is_behind_an_equal_landing(place)))
+  }
+
+  motors = survey.motors_now(@wheels[first..end], supply, @motor_limit)
+  if survey.longest_lag == 1 and 0 < motors < survey.unfinished { @queue.begin_landing() }
+  pulses = if motors > 0 { @pulse_wheels(field, survey, motors) } else { 0 }
+  prove every number in 0..@wheels.size { @has_noted(old self, number, exchange_with(number)) } by {
+    unfold @has_noted(old self, number, exchange_with(number))
+  }
+
+  supply = supply.after(survey, pulses, @motor_limit)
+  if supply.free > 0 { place + 1 } else { @queue.skip_equals(place) }
+}
+
+// Returns whether a fault came to light.
+fn Board.read_sensors(edit self, span: Span) -> Bool {
+  proved require span.end <= @wheels.size
+  claim every number in span.first..span.end { not @wheels[number].needs_reading() }
+  claim @has_same_setup(old self) and @has_noted_readings(old self, span.first, span.end)
+  claim @has_same_other_fields(old self, span)
+  claim before Hardware.is_home(number) {
+    span.first <= number < span.end
+      and (old @wheels)[number].needs_reading()
+      and not Hardware.is_home(number) called
+  }
+
+  var has_fault = false
+  for number in span.first..span.end {
+    // So far, just the earlier wheels that needed it have been read.
+    invariant @has_noted_readings(old self, span.first, number)
+
+    edit wheel = @wheels[number]
+    if wheel.needs_reading() {
+      alphabet = @alphabets[wheel.alphabet_index]
+      is_home = Hardware.is_home(number)
+      proof history.reading_is_followed(wheel, @histories[number], alphabet, is_home, @patience)
+      if wheel.note_reading(alphabet, is_home, @patience) { has_fault = true }
+      @histories = proof_only(with_event(@histories, number, history.answer(is_home)))
+    }
+  }
+
+  has_fault
+}
+
+// Returns how many motors it started.
+fn Board.pulse_wheels(edit self, field: Size, survey: Survey, motors: Size) -> Size {
+  proved require field < @spans.size and @moving_count < @moving.size
+  spec span = old @spans[field]
+  proved require survey.describes(@wheels[span.first..span.end])
+  proved require motors > 0 and survey.longest_lag > 0
+  proved require every number in span.first..span.end { not @wheels[number].needs_reading() }
+  proved require survey.longest_lag > 1 or motors == min(survey.unfinished, @motor_limit)
+  claim @has_paced(span) by {
+    spec wheels = @wheels[span.first..span.end]
+    if survey.longest_lag == 1 {
+      prove wheels.count(each => each.is_one_flap_away()) == survey.laggards
+      prove survey.laggards == survey.unfinished
+      prove wheels.count(each => each.needs_reading()) == motors
+    }
+  }
+
+  claim Hardware.pulse.calls.size <= motors and Hardware.pulse.calls.size == result
+  claim result <= motors
+  claim @moving_count == old @moving_count + 1 and has_pulsed_any(span.first, span.end)
+  claim @has_same_setup(old self) and @has_noted_pulses(old self, span.first, span.end)
+  claim @has_same_other_fields(old self, span)
+  claim before Hardware.pulse(number) {
+    span.first <= number < span.end and not Hardware.pulse(number) called
+  }
+
+  // A wheel that's known to be correct stays still, and so does a jammed one.
+  claim before Hardware.pulse(number) {
+    not (old self).is_counted_correct(number) and (old @wheels)[number].mode is not :jammed
+  }
+
+  @moving[@moving_count] = field
+  @moving_count += 1
+
+  var ration = survey.ration(motors)
+  rationed = ration.motors_left()
+  for number in @spans[field].first..@spans[field].end {
+    invariant Hardware.pulse.calls.size + ration.motors_left() == rationed
+    invariant @has_noted_pulses(old self, span.first, number)
+    invariant ration.is_left_of(survey.ration(motors))
+    invariant if survey.longest_lag == 1 {
+      @wheels[span.first..number].count(each => each.needs_reading()) + ration.motors_left()
+          == motors
+        and ration.motors_left()
+          == max(motors - (old @wheels)[span.first..number].count(each => each.lag() == 1), 0)
+    } else {
+      every other in span.first..number {
+        if Hardware.pulse(other) called { @wheels[other].lag() > 1 }
+      }
+    }
+
+    invariant if survey.longest_lag == unknown_lag {
+      every other in span.first..number {
+        if Hardware.pulse(other) called { @wheels[other].mode is :seeking }
+      }
+    }
+
+    invariant has_pulsed_any(span.first, number)
+      or (ration == survey.ration(motors)
+        and every other in span.first..number { @wheels[other].lag() != survey.longest_lag })
+
+    edit wheel = @wheels[number]
+    if ration.grant(wheel.lag()) {
+      Hardware.pulse(number)
+      proof history.pulse_is_followed(wheel, @histories[number], @alphabets[wheel.alphabet_index])
+      wheel.note_pulse()
+      @histories = proof_only(with_event(@histories, number, :pulse))
+    }
+  }
+
+  rationed - ration.motors_left()
+}
