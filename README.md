@@ -156,7 +156,7 @@ rig.run(edit board)
 ## What's proved
 These hold for any board, with any priorities, after any sequence of calls. A wheel is *healthy* if,
 since it was added or rehomed, each pulse has dropped one flap, it hasn't moved otherwise, and its
-sensor has told the truth (driver/history.stet). What it shows *by its count* is what the driver
+sensor has told the truth (proofs/history.stet). What it shows *by its count* is what the driver
 believes, which a slip can make wrong.
 
 The rules about what a wheel *really* shows assume that its offset is right, and that its alphabet

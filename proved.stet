@@ -1,4 +1,5 @@
-// This file is only here for its proofs, and the package's users can't import it.
+// The claims that take several public calls, or a provider, to state. This file calls the board as
+// a user would. It's only here for its proofs, and the package's users can't import it.
 
 import ./splitflap { Board, Field, Hardware }
 

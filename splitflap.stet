@@ -3,13 +3,13 @@
 
 pub module
 
-part driver/failures, driver/requests, driver/tick, driver/terms, proofs/board
+part driver/failures, driver/requests, driver/tick, proofs/terms, proofs/lemmas
 
 import ./driver/alphabet as alphabets
-import ./driver/history { Event, follows, with_event }
 import ./driver/pacing { Supply, Survey, land_together, wait_for_home }
 import ./driver/queue { Priority, Queue, max_priority }
 import ./driver/wheel { Wheel, unknown_lag }
+import ./proofs/history { Event, follows, with_event }
 
 pub type Alphabet = alphabets.Alphabet
 

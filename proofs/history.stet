@@ -1,8 +1,8 @@
 // How a healthy wheel behaves. This is all that the proofs assume of real wheels, besides their
 // offsets, and none of it is built.
 
-import ./alphabet { Alphabet }
-import ./wheel { Wheel }
+import ../driver/alphabet { Alphabet }
+import ../driver/wheel { Wheel }
 
 // What has passed between the driver and one wheel: a pulse, or an answer from its sensor.
 pub type Event = pulse | home | away

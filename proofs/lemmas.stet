@@ -1,4 +1,4 @@
-// Lemmas for the claims of splitflap.stet.
+// Lemmas for the claims of splitflap.stet and its parts.
 
 part of splitflap
 

@@ -1,4 +1,4 @@
-// The terms in which the claims of splitflap.stet are written.
+// The terms in which the claims of splitflap.stet and its parts are written.
 
 part of splitflap
 
