@@ -12,6 +12,8 @@ import ./driver/wheel { Wheel, unknown_lag }
 import ./proofs/history { Event, follows, with_event }
 
 pub type Alphabet = alphabets.Alphabet
+pub type BadFlapCount = alphabets.BadFlapCount
+pub type CompoundCharacter = alphabets.CompoundCharacter
 
 // The motors and sensors. Wheels are numbered from 0, in the order that they were added.
 pub port Hardware {

@@ -1,9 +1,6 @@
-// The ways in which a public call can be refused, and their messages.
+// The ways in which a call on a board can be refused, and their messages.
 
 part of splitflap
-
-pub type BadFlapCount = alphabets.BadFlapCount
-pub type CompoundCharacter = alphabets.CompoundCharacter
 
 pub data TooManyAlphabets {}
 
