@@ -6,8 +6,9 @@ pub module
 part driver/failures, driver/requests, driver/tick, proofs/terms, proofs/lemmas
 
 import ./driver/alphabet as alphabets
-import ./driver/pacing { Supply, Survey, land_together, wait_for_home }
+import ./driver/pacing { Survey, land_together, wait_for_home }
 import ./driver/queue { Priority, Queue, max_priority }
+import ./driver/supply { Supply }
 import ./driver/wheel { Wheel, unknown_lag }
 import ./proofs/history { Event, follows, with_event }
 

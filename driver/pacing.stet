@@ -30,61 +30,16 @@ pub fn Survey.of(wheels: [Wheel]) -> Survey {
   Survey { unfinished, longest_lag, laggards }
 }
 
-fn Survey.motors_to_land(self, motor_limit: Size) -> Size { min(@unfinished, motor_limit) }
+pub fn Survey.motors_to_land(self, motor_limit: Size) -> Size { min(@unfinished, motor_limit) }
 
-// What the fields ahead have left of the motors in this tick.
-pub data Supply {
-  // The motors that aren't running.
-  spare: Size,
-  // Those that no field of the same priority is holding either.
-  free: Size,
-  // How long those fields will hold theirs, which is 0 if there are none.
-  ticks_held: Size,
-}
-
-// Returns the supply for the first in a run of equal fields.
-pub fn Supply.new(spare: Size, ticks_held: Size = 0) -> Supply {
-  Supply { spare, free: spare, ticks_held }
-}
-
-// Against its equals, a field holds all the motors that its landing will need, from its first flap.
-// If it has to wait for them, so do the equals behind it, or small changes could keep a large one
-// out.
-pub fn Supply.after(self, survey: Survey, pulses: Size, motor_limit: Size) -> Supply {
-  Supply {
-    spare: @spare - pulses,
-    free: max(@free - survey.motors_to_land(motor_limit), 0),
-    ticks_held: max(@ticks_held, survey.longest_lag),
-  }
-}
-
-// Returns how many motors a field may start in this tick.
-pub fn Survey.motors_now(self, wheels: [Wheel], supply: Supply, motor_limit: Size) -> Size {
-  claim result <= supply.free
-
-  // Last flaps start only with a motor for each of them, or with all of the board's.
-  spec needed = min(@unfinished, motor_limit)
-  claim if needed <= supply.free { result == needed }
-  claim if @describes(wheels) and @longest_lag > 0 {
-    result <= needed and (@longest_lag > 1 or result == 0 or result == needed)
-  }
-
-  motors = @motors_to_land(motor_limit)
-  if motors <= supply.free {
-    motors
-  } else if supply.ticks_held == 0 {
-    // It makes do with what higher fields leave, but not to land or to look for home.
-    if 1 < @longest_lag < unknown_lag { supply.free } else { 0 }
-  } else if @motors_within(wheels, supply.ticks_held) <= supply.free {
-    // It can still set off, since its later wheels aren't due until the fields ahead have landed.
-    @laggards
-  } else {
-    0
-  }
+// Whether these motors would drop just some of the last flaps, so that the landing takes more
+// ticks.
+pub fn Survey.lands_in_part(self, motors: Size) -> Bool {
+  @longest_lag == 1 and 0 < motors < @unfinished
 }
 
 // Counts the wheels that may have started within some ticks, if the laggards start now.
-fn Survey.motors_within(self, wheels: [Wheel], ticks: Size) -> Int {
+pub fn Survey.motors_within(self, wheels: [Wheel], ticks: Size) -> Int {
   // A wheel that's looking for home may find it at any tick, and then all the others may be due.
   if @longest_lag == unknown_lag { return @unfinished }
 

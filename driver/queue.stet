@@ -133,15 +133,6 @@ pub fn Queue.remove(edit self, place: Size) {
   if place == 0 { @is_landing = false }
 }
 
-pub fn Queue.is_right_behind_an_equal(self, place: Size) -> Bool {
-  place > 0 and @priority(@fields[place - 1]) == @priority(@fields[place])
-}
-
-// A landing stands ahead of its rank, so there may be higher fields between it and its equals.
-pub fn Queue.is_behind_an_equal_landing(self, place: Size) -> Bool {
-  place > 0 and @is_landing and @priority(@fields[0]) == @priority(@fields[place])
-}
-
 // Returns the next place after the equals that stand right behind this one.
 pub fn Queue.skip_equals(self, place: Size) -> Size {
   require place < @fields.size

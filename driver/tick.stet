@@ -53,7 +53,12 @@ fn Board.start_flaps(edit self) {
 
     // Each pulse uses up a spare motor.
     invariant Hardware.pulse.calls.size + supply.spare <= @motor_limit
-    invariant if place == 0 { supply.spare == @motor_limit } else { @has_moved(@queue.fields[0]) }
+    invariant if place == 0 {
+      supply == Supply.new(@motor_limit)
+    } else {
+      @has_moved(@queue.fields[0])
+    }
+
     invariant every number in 0..@wheels.size {
       @has_noted(old self, number, exchange_with(number))
     }
@@ -101,7 +106,7 @@ fn Board.start_flaps(edit self) {
 // Returns the place of the next field that could move.
 fn Board.advance(edit self, place: Size, edit supply: Supply) -> Size {
   proved require @moving_count <= place < @queue.fields.size
-  proved require supply.free <= supply.spare <= @motor_limit
+  proved require supply.spare <= supply.motor_limit == @motor_limit
   proved require @is_checked(@spans[@queue.fields[place]])
   spec line = old @queue.fields
   spec span = (old @spans)[line[place]]
@@ -124,7 +129,7 @@ fn Board.advance(edit self, place: Size, edit supply: Supply) -> Size {
 
   claim Hardware.pulse.calls.size <= old supply.spare
   claim Hardware.pulse.calls.size == old supply.spare - supply.spare
-  claim supply.free <= supply.spare <= old supply.spare
+  claim supply.spare <= old supply.spare and supply.motor_limit == @motor_limit
   claim every other, each in @spans {
     other == line[place] or @is_checked(each) == (old self).is_checked(each)
   }
@@ -143,41 +148,47 @@ fn Board.advance(edit self, place: Size, edit supply: Supply) -> Size {
 
   claim every number in 0..@wheels.size { @has_noted(old self, number, exchange_with(number)) }
   claim if has_pulsed_any(span.first, span.end) { @has_paced(span) }
-  claim if place == 0 and result > 0 and old supply.spare == @motor_limit {
+  claim if place == 0 and result > 0 and old supply == Supply.new(@motor_limit) {
     has_pulsed_any(span.first, span.end)
   }
 
   proof queue.is_no_longer_than_board(@queue)
   field = @queue.fields[place]
-  Span { first, end } = @spans[field]
-  var survey = Survey.of(@wheels[first..end])
-  if survey.longest_lag == unknown_lag {
-    // A new or rehomed wheel gets its first reading when its field's turn comes.
-    _ = @read_sensors(@spans[field])
-    survey = Survey.of(@wheels[first..end])
-  }
-
+  survey = @survey_field(@spans[field])
   prove @has_only_read(old self)
-  prove every number in first..end { not @wheels[number].needs_reading() }
+  prove every number in span.first..span.end { not @wheels[number].needs_reading() }
   if survey.unfinished == 0 {
     @queue.remove(place)
     return place
   }
 
-  if not @queue.is_right_behind_an_equal(place) {
-    // A landing that leaves any motors is in its last tick, so it holds its own for just that one.
-    supply = Supply.new(supply.spare, ticks_held: Int(@queue.is_behind_an_equal_landing(place)))
-  }
-
-  motors = survey.motors_now(@wheels[first..end], supply, @motor_limit)
-  if survey.longest_lag == 1 and 0 < motors < survey.unfinished { @queue.begin_landing() }
-  pulses = if motors > 0 { @pulse_wheels(field, survey, motors) } else { 0 }
+  @take_turn(field, survey, edit supply)
   prove every number in 0..@wheels.size { @has_noted(old self, number, exchange_with(number)) } by {
     unfold @has_noted(old self, number, exchange_with(number))
   }
 
-  supply = supply.after(survey, pulses, @motor_limit)
-  if supply.free > 0 { place + 1 } else { @queue.skip_equals(place) }
+  if supply.is_closed_to(@queue.priority(field)) { @queue.skip_equals(place) } else { place + 1 }
+}
+
+// A new or rehomed wheel gets its first reading here, when its field's turn comes.
+fn Board.survey_field(edit self, span: Span) -> Survey {
+  var survey = Survey.of(@wheels[span.first..span.end])
+  if survey.longest_lag == unknown_lag {
+    _ = @read_sensors(span)
+    survey = Survey.of(@wheels[span.first..span.end])
+  }
+
+  survey
+}
+
+// Starts as many of a field's motors as the supply allows it, which may be none.
+fn Board.take_turn(edit self, field: Size, survey: Survey, edit supply: Supply) {
+  Span { first, end } = @spans[field]
+  priority = @queue.priority(field)
+  motors = supply.motors_for(priority, survey, @wheels[first..end])
+  if survey.lands_in_part(motors) { @queue.begin_landing() }
+  pulses = if motors > 0 { @pulse_wheels(field, survey, motors) } else { 0 }
+  supply.note_turn(priority, survey, pulses)
 }
 
 // Returns whether a fault came to light.
