@@ -104,13 +104,14 @@ pub type Board {
     }
   }
 
-  // Any call that changes a landed wheel makes it one that has moved on, until it's rehomed.
+  // Any call that changes a landed wheel's character or offset is remembered until it's rehomed.
   claim every pub method except [rehome] {
     every number, was in old @wheels {
       is_changed =
         @requested(number) != (old self).requested(number) or @wheels[number].offset != was.offset
-      @wheels[number].has_moved_on()
-        == (was.has_moved_on() or (is_changed and (old self).is_counted_correct(number)))
+      @wheels[number].was_changed_while_landed()
+        == (was.was_changed_while_landed()
+          or (is_changed and (old self).is_counted_correct(number)))
     }
   }
 
@@ -344,7 +345,7 @@ pub fn Board.tick(edit self) uses Hardware {
   }
 
   // Nothing behind the first field in line can keep it still.
-  claim Hardware.is_moving returned true or @is_idle() or @has_moved(@queue.fields[0])
+  claim Hardware.is_moving returned true or @is_idle() or @has_pulsed_field(@queue.fields[0])
 
   claim @has_same_setup(old self)
   claim terminates
@@ -463,7 +464,7 @@ pub fn Board.rehome(edit self, wheel: Size) {
   claim @is_fresh(wheel)
 
   @queue.note_change(@field_of(wheel).index)
-  @wheels[wheel].forget_position()
+  @wheels[wheel].start_afresh()
   @histories = proof_only(@histories.with_item_at(wheel, []))
 }
 
@@ -481,8 +482,9 @@ pub fn Board.learn_offset(edit self, wheel: Size, seen: Char) -> Calibration fai
   claim succeeds
     == ((old self).is_counted_correct(wheel)
       and (old self).flaps_of(wheel).has(seen)
-      and (seen == (old self).requested(wheel) or not (old @wheels)[wheel].has_moved_on()))
-  claim if (old @wheels)[wheel].has_moved_on() { identical(self, old self) }
+      and (seen == (old self).requested(wheel)
+        or not (old @wheels)[wheel].was_changed_while_landed()))
+  claim if (old @wheels)[wheel].was_changed_while_landed() { identical(self, old self) }
   claim if fails { identical(self, old self) }
   claim @changes_only(old self, wheel) and @has_same_position(old self, wheel)
 
@@ -502,7 +504,7 @@ pub fn Board.learn_offset(edit self, wheel: Size, seen: Char) -> Calibration fai
   alphabet = @alphabet_of(wheel)
   flap = alphabet.find(seen) else fail :no_flap(seen)
   offset = @wheels[wheel].offset_to_explain(alphabet, flap)
-  if offset != @offset(wheel) and @wheels[wheel].has_moved_on() { fail :needs_rehoming }
+  if offset != @offset(wheel) and @wheels[wheel].was_changed_while_landed() { fail :needs_rehoming }
 
   is_certain = alphabet.is_landmark(flap)
   @change_offset(wheel, offset)

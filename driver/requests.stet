@@ -25,8 +25,8 @@ fn Board.aim(edit self, field: Field, targets: [u8]) {
     if span.first <= number < span.end {
       was = (old @wheels)[number]
       wheel.target == targets[number - span.first]
-        and wheel.has_moved_on()
-          == (was.has_moved_on() or (was.has_landed() and wheel.target != was.target))
+        and wheel.was_changed_while_landed()
+          == (was.was_changed_while_landed() or (was.has_landed() and wheel.target != was.target))
     } else {
       @has_same_wheel(old self, number)
     }

@@ -44,7 +44,7 @@ fn Board.start_flaps(edit self) {
   }
 
   claim @queue.fields.size <= old @queue.fields.size
-  claim @queue.fields.is_empty() or @has_moved(@queue.fields[0])
+  claim @queue.fields.is_empty() or @has_pulsed_field(@queue.fields[0])
   claim terminates
 
   var supply = Supply.new(@motor_limit), place: Size = 0
@@ -56,7 +56,7 @@ fn Board.start_flaps(edit self) {
     invariant if place == 0 {
       supply == Supply.new(@motor_limit)
     } else {
-      @has_moved(@queue.fields[0])
+      @has_pulsed_field(@queue.fields[0])
     }
 
     invariant every number in 0..@wheels.size {

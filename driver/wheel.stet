@@ -22,12 +22,12 @@ pub type Wheel {
   // The pulses that have gone wrong since the last whole lap. Too many mean a jam.
   strikes: u8 = 0,
   pub readonly mode: Mode = :unread,
-  // One bit is for `needs_reading`, and one for `has_moved_on`.
+  // One bit is for `needs_reading`, and one for `was_changed_while_landed`.
   flags: u8 = reading_flag,
 }
 
 const reading_flag: u8 = 1
-const moved_on_flag: u8 = 2
+const changed_flag: u8 = 2
 
 pub fn Wheel.new(alphabet_index: u8) -> Wheel { Wheel { alphabet_index } }
 
@@ -35,8 +35,8 @@ pub fn Wheel.new(alphabet_index: u8) -> Wheel { Wheel { alphabet_index } }
 pub fn Wheel.needs_reading(self) -> Bool { (@flags & reading_flag) != 0 }
 
 // Whether it has been given a different character or offset while landed, since it was added or
-// rehomed.
-pub fn Wheel.has_moved_on(self) -> Bool { (@flags & moved_on_flag) != 0 }
+// rehomed. It needn't have moved yet, but if it has then it may have slipped.
+pub fn Wheel.was_changed_while_landed(self) -> Bool { (@flags & changed_flag) != 0 }
 
 fn Wheel.is_in_range(self, alphabet: Alphabet) -> Bool {
   @offset < alphabet.flaps.size and @count < alphabet.flaps.size and @target < alphabet.flaps.size
@@ -65,21 +65,29 @@ pub fn Wheel.lag(self) -> Size {
   }
 }
 
+// Takes a new request.
 pub fn Wheel.aim(edit self, alphabet: Alphabet, target: u8) {
   require @is_in_range(alphabet), target < alphabet.flaps.size
   claim if @is_consistent() { @fits(alphabet) }
 
-  if target != @target and @has_landed() { @flags |= moved_on_flag }
+  if target != @target and @has_landed() { @flags |= changed_flag }
   @target = target
-  @to_go = alphabet.distance(@flap(alphabet), target)
+  @refresh_to_go(alphabet)
 }
 
 pub fn Wheel.set_offset(edit self, alphabet: Alphabet, offset: u8) {
   require @is_in_range(alphabet), offset < alphabet.flaps.size
 
-  if offset != @offset and @has_landed() { @flags |= moved_on_flag }
+  if offset != @offset and @has_landed() { @flags |= changed_flag }
   @offset = offset
-  @aim(alphabet, @target)
+  @refresh_to_go(alphabet)
+}
+
+fn Wheel.refresh_to_go(edit self, alphabet: Alphabet) {
+  require @is_in_range(alphabet)
+  claim if @is_consistent() { @fits(alphabet) }
+
+  @to_go = alphabet.distance(@flap(alphabet), @target)
 }
 
 // Returns an offset with which the wheel would now show the character of flap `seen`.
@@ -91,8 +99,12 @@ pub fn Wheel.offset_to_explain(self, alphabet: Alphabet, seen: u8) -> u8 {
   alphabet.after(@offset, alphabet.distance(@flap(alphabet), seen))
 }
 
-// Drops the count, and any jam, but keeps the request.
-pub fn Wheel.forget_position(edit self) {
+// Makes the wheel as good as new, but for its request and its offset. That ends any jam or doubt,
+// gives back its patience, and forgets that it was changed while landed. `count` and `to_go` keep
+// their values, which nothing goes by until the next reading has set them.
+pub fn Wheel.start_afresh(edit self) {
+  claim @is_fresh()
+
   @mode = :unread
   @strikes = 0
   @flags = reading_flag
@@ -156,7 +168,7 @@ pub fn Wheel.note_reading(
     @count += 1
 
     // There's nothing to go if a new request named the flap that this pulse was leaving.
-    if @to_go > 0 { @to_go -= 1 } else { @aim(alphabet, @target) }
+    if @to_go > 0 { @to_go -= 1 } else { @refresh_to_go(alphabet) }
   } else if @mode is :counting {
     // Home is probably just ahead, but it may have slipped by unseen, so allow a whole lap.
     @seek_home(alphabet)
@@ -171,7 +183,7 @@ pub fn Wheel.note_reading(
 fn Wheel.count_from_home(edit self, alphabet: Alphabet) {
   @mode = :counting
   @count = 0
-  @aim(alphabet, @target)
+  @refresh_to_go(alphabet)
 }
 
 // Supposes the worst, which is that home has only just passed.
@@ -179,7 +191,7 @@ fn Wheel.seek_home(edit self, alphabet: Alphabet) {
   @mode = :seeking
   @count = 1
   @strikes = 0
-  @aim(alphabet, @target)
+  @refresh_to_go(alphabet)
 }
 
 fn Wheel.strike(edit self, patience: u8) {
@@ -205,7 +217,7 @@ pub spec fn Wheel.has_same_setup(self, other: Wheel) -> Bool {
   @alphabet_index == other.alphabet_index
     and @offset == other.offset
     and @target == other.target
-    and @has_moved_on() == other.has_moved_on()
+    and @was_changed_while_landed() == other.was_changed_while_landed()
 }
 
 // The sensor has told both of them the same.
@@ -218,7 +230,7 @@ pub spec fn Wheel.has_same_position(self, other: Wheel) -> Bool {
 
 // Nothing is known of where the wheel stands, and nothing counts against it.
 pub spec fn Wheel.is_fresh(self) -> Bool {
-  @mode is :unread and @needs_reading() and @strikes == 0 and not @has_moved_on()
+  @mode is :unread and @needs_reading() and @strikes == 0 and not @was_changed_while_landed()
 }
 
 pub spec fn Wheel.has_unchecked_flap(self) -> Bool { @needs_reading() and @mode is not :unread }

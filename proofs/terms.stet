@@ -99,7 +99,7 @@ spec fn Board.has_same_other_fields(self, earlier: Board, changed: Span) -> Bool
   }
 }
 
-// Every wheel has the same alphabet, offset, request and `has_moved_on` on both boards.
+// Every wheel has the same alphabet, offset, request and `was_changed_while_landed` on both boards.
 internal spec fn Board.has_same_setup(self, other: Board) -> Bool {
   identical(@alphabets, other.alphabets)
     and @wheels.size == other.wheels.size
@@ -156,7 +156,7 @@ spec fn has_pulsed_any(first: Size, end: Size) -> Bool {
   any number in first..end { Hardware.pulse(number) called }
 }
 
-spec fn Board.has_moved(self, field: Size) -> Bool {
+spec fn Board.has_pulsed_field(self, field: Size) -> Bool {
   has_pulsed_any(@spans[field].first, @spans[field].end)
 }
 
