@@ -19,7 +19,11 @@ pub type Wheel {
   pub readonly target: u8 = 0,
   // The distance to the nearest of those flaps, which is kept so that a step needs no search.
   pub readonly to_go: u8 = 0,
-  // The pulses that have gone wrong since the last whole lap. Too many mean a jam.
+  // More strikes than the board's patience mean a jam. They start from 0 in each of two modes:
+  // - While `counting`, they're the early homes since the last whole lap. Any of those puts the
+  //   wheel in doubt, so `is_in_doubt` reads them too.
+  // - While `seeking`, they're the wasted pulses, which come after a whole lap with no home.
+  // They'd be plainer inside those modes, but that doubles the time of a very wide field's tick.
   strikes: u8 = 0,
   pub readonly mode: Mode = :unread,
   // One bit is for `needs_reading`, and one for `was_changed_while_landed`.
@@ -49,7 +53,7 @@ pub fn Wheel.has_landed(self) -> Bool {
   @mode is :counting and @to_go == 0 and not @needs_reading()
 }
 
-// While a wheel is counting, its only strikes are early homes since its last whole lap.
+// Whether the count rests on an early home, which may have been a false reading.
 pub fn Wheel.is_in_doubt(self) -> Bool { @mode is :counting and @strikes > 0 }
 
 // A wheel that hasn't found home could need any number of pulses, so it ranks behind every wheel
@@ -174,6 +178,7 @@ pub fn Wheel.note_reading(
     @seek_home(alphabet)
     return true
   } else {
+    // It has looked for home for a whole lap, so this pulse was wasted.
     @strike(patience)
   }
 
