@@ -183,6 +183,12 @@ fn Board.survey_field(edit self, span: Span) -> Survey {
 
 // Starts as many of a field's motors as the supply allows it, which may be none.
 fn Board.take_turn(edit self, field: Size, survey: Survey, edit supply: Supply) {
+  proved require field < @spans.size and @moving_count < @moving.size
+  spec span = old @spans[field]
+  proved require survey.describes(@wheels[span.first..span.end]) and survey.longest_lag > 0
+  proved require every number in span.first..span.end { not @wheels[number].needs_reading() }
+  proved require supply.motor_limit == @motor_limit
+
   Span { first, end } = @spans[field]
   priority = @queue.priority(field)
   motors = supply.motors_for(priority, survey, @wheels[first..end])
