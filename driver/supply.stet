@@ -70,3 +70,6 @@ pub fn Supply.note_turn(edit self, priority: Priority, survey: Survey, pulses: S
   hold.motors = min(hold.motors + survey.motors_to_land(@motor_limit) - pulses, @spare)
   hold.ticks = max(hold.ticks, survey.longest_lag)
 }
+
+// No field has had its turn yet.
+pub spec fn Supply.is_whole(self) -> Bool { self == Supply.new(@motor_limit) }

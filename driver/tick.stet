@@ -23,6 +23,7 @@ fn Board.check_flaps(edit self) {
   @moving_count = 0
 }
 
+// Gives each field its turn, from the front of the line, until the motors run out.
 fn Board.start_flaps(edit self) {
   proved require @moving_count == 0
   claim Hardware.pulse.calls.size <= old @motor_limit
@@ -37,12 +38,7 @@ fn Board.start_flaps(edit self) {
     number < old @wheels.size and not Hardware.pulse(number) called
   }
 
-  claim @has_same_setup(old self)
-  claim every number in 0..@wheels.size { @has_noted(old self, number, exchange_with(number)) }
-  claim every span in @spans {
-    if has_pulsed_any(span.first, span.end) { @has_paced(span) }
-  }
-
+  claim @has_same_setup(old self) and @has_noted_all(old self) and @has_paced_all()
   claim @queue.fields.size <= old @queue.fields.size
   claim @queue.fields.is_empty() or @has_pulsed_field(@queue.fields[0])
   claim terminates
@@ -53,52 +49,24 @@ fn Board.start_flaps(edit self) {
 
     // Each pulse uses up a spare motor.
     invariant Hardware.pulse.calls.size + supply.spare <= @motor_limit
-    invariant if place == 0 {
-      supply == Supply.new(@motor_limit)
-    } else {
-      @has_pulsed_field(@queue.fields[0])
-    }
 
-    invariant every number in 0..@wheels.size {
-      @has_noted(old self, number, exchange_with(number))
-    }
+    // The first field is offered every motor, so it moves.
+    invariant if place == 0 { supply.is_whole() } else { @has_pulsed_field(@queue.fields[0]) }
 
-    invariant every each in @spans {
-      if has_pulsed_any(each.first, each.end) { @has_paced(each) }
-    }
+    // The turns so far have kept the rules, and have left the later fields alone.
+    invariant @has_noted_all(old self) and @has_paced_all()
+    invariant @is_waiting_from(place)
 
-    invariant every later in place..@queue.fields.size {
-      is_untouched(@spans[@queue.fields[later]])
-    }
-
-    invariant every later in place..@queue.fields.size { @is_checked(@spans[@queue.fields[later]]) }
-
-    spec span = @spans[@queue.fields[place]]
-    prove every each in @spans {
-      each == span or each.end <= span.first or span.end <= each.first
-    }
-
-    // Any of this field's wheels may still be pulsed.
-    prove every number: Size {
-      not span.first <= number < span.end
-        or (number < old @wheels.size and not Hardware.pulse(number) called)
-    }
-
-    prove is_untouched(span)
+    // Fields share no wheels, so this one's turn can't read or pulse a wheel for a second time.
     spec earlier = self
+    spec span = @spans[@queue.fields[place]]
+    prove @is_apart(span) and @may_pulse(span) and is_untouched(span)
 
     place = @advance(place, edit supply)
-    prove every number in 0..@wheels.size {
-      span.first <= number < span.end
-        or (identical(@wheels[number], earlier.wheels[number])
-          and @histories[number] == earlier.histories[number])
-    }
 
-    prove every number in span.first..span.end {
-      @has_noted(old self, number, exchange_with(number))
-    }
-
-    prove every number in 0..@wheels.size { @has_noted(old self, number, exchange_with(number)) }
+    // That turn changed no other field's wheels, so what was noted of them still stands.
+    prove @has_same_wheels_outside(earlier, span) and @has_noted_field(old self, span)
+    prove @has_noted_all(old self)
   }
 }
 
@@ -146,23 +114,30 @@ fn Board.advance(edit self, place: Size, edit supply: Supply) -> Size {
       or not (Hardware.is_home(number) called or Hardware.pulse(number) called)
   }
 
-  claim every number in 0..@wheels.size { @has_noted(old self, number, exchange_with(number)) }
+  claim @has_noted_all(old self)
   claim if has_pulsed_any(span.first, span.end) { @has_paced(span) }
-  claim if place == 0 and result > 0 and old supply == Supply.new(@motor_limit) {
+  claim if place == 0 and result > 0 and (old supply).is_whole() {
     has_pulsed_any(span.first, span.end)
   }
 
+  // The line is no longer than `moving`, so that has a slot for this field.
   proof queue.is_no_longer_than_board(@queue)
+
   field = @queue.fields[place]
   survey = @survey_field(@spans[field])
+
+  // Every wheel of the field has now been read, and nothing else has happened to any.
   prove @has_only_read(old self)
   prove every number in span.first..span.end { not @wheels[number].needs_reading() }
+
   if survey.unfinished == 0 {
     @queue.remove(place)
     return place
   }
 
   @take_turn(field, survey, edit supply)
+
+  // A wheel's reading and its pulse together are what `has_noted` describes.
   prove every number in 0..@wheels.size { @has_noted(old self, number, exchange_with(number)) } by {
     unfold @has_noted(old self, number, exchange_with(number))
   }
@@ -244,8 +219,7 @@ fn Board.pulse_wheels(edit self, field: Size, survey: Survey, motors: Size) -> S
     }
   }
 
-  claim Hardware.pulse.calls.size <= motors and Hardware.pulse.calls.size == result
-  claim result <= motors
+  claim Hardware.pulse.calls.size == result <= motors
   claim @moving_count == old @moving_count + 1 and has_pulsed_any(span.first, span.end)
   claim @has_same_setup(old self) and @has_noted_pulses(old self, span.first, span.end)
   claim @has_same_other_fields(old self, span)

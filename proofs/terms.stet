@@ -91,6 +91,21 @@ spec fn Board.changes_only(self, earlier: Board, changed: Int) -> Bool {
     and every number in 0..@wheels.size { number == changed or @has_same_wheel(earlier, number) }
 }
 
+// No other field has any of these wheels.
+spec fn Board.is_apart(self, span: Span) -> Bool {
+  every each in @spans {
+    each == span or each.end <= span.first or span.end <= each.first
+  }
+}
+
+spec fn Board.has_same_wheels_outside(self, earlier: Board, span: Span) -> Bool {
+  every number in 0..@wheels.size {
+    span.first <= number < span.end
+      or (identical(@wheels[number], earlier.wheels[number])
+        and @histories[number] == earlier.histories[number])
+  }
+}
+
 spec fn Board.has_same_other_fields(self, earlier: Board, changed: Span) -> Bool {
   every span in @spans {
     if span.end <= changed.first or changed.end <= span.first {
@@ -152,6 +167,19 @@ spec fn is_untouched(span: Span) -> Bool {
   }
 }
 
+// The fields from this place in line on have had their last flaps checked, and no turn since.
+spec fn Board.is_waiting_from(self, place: Size) -> Bool {
+  (every later in place..@queue.fields.size { is_untouched(@spans[@queue.fields[later]]) })
+    and every later in place..@queue.fields.size { @is_checked(@spans[@queue.fields[later]]) }
+}
+
+spec fn Board.may_pulse(self, span: Span) -> Bool {
+  every number: Size {
+    not span.first <= number < span.end
+      or (number < @wheels.size and not Hardware.pulse(number) called)
+  }
+}
+
 spec fn has_pulsed_any(first: Size, end: Size) -> Bool {
   any number in first..end { Hardware.pulse(number) called }
 }
@@ -167,6 +195,12 @@ spec fn Board.has_paced(self, span: Span) -> Bool {
   })
     and land_together(@wheels[span.first..span.end], @motor_limit)
     and wait_for_home(@wheels[span.first..span.end])
+}
+
+spec fn Board.has_paced_all(self) -> Bool {
+  every span in @spans {
+    if has_pulsed_any(span.first, span.end) { @has_paced(span) }
+  }
 }
 
 // What a wheel becomes with the answer that its sensor has given, if it was asked.
@@ -188,6 +222,14 @@ spec fn Board.has_noted(self, earlier: Board, number: Size, exchange: Exchange) 
       if exchange.was_pulsed { as_read.after_pulse() } else { as_read },
     )
     and @histories[number] == exchange.with_pulse(exchange.with_reading(earlier.histories[number]))
+}
+
+spec fn Board.has_noted_field(self, earlier: Board, span: Span) -> Bool {
+  every number in span.first..span.end { @has_noted(earlier, number, exchange_with(number)) }
+}
+
+spec fn Board.has_noted_all(self, earlier: Board) -> Bool {
+  every number in 0..@wheels.size { @has_noted(earlier, number, exchange_with(number)) }
 }
 
 // Of the wheels in a range, just those that needed it have been read.
