@@ -70,8 +70,8 @@ fn Board.start_flaps(edit self) {
   }
 }
 
-// Gives the field at one place in line its part of a tick, or takes it out if it has finished.
-// Returns the place of the next field that could move.
+// Gives the field at one place in line its turn, or takes it out if it has finished. Returns the
+// place of the next field that could move.
 fn Board.advance(edit self, place: Size, edit supply: Supply) -> Size {
   proved require @moving_count <= place < @queue.fields.size
   proved require supply.spare <= supply.motor_limit == @motor_limit
@@ -142,6 +142,7 @@ fn Board.advance(edit self, place: Size, edit supply: Supply) -> Size {
     unfold @has_noted(old self, number, exchange_with(number))
   }
 
+  // Equals that could get no motor are passed over, so that a long line doesn't slow every tick.
   if supply.is_closed_to(@queue.priority(field)) { @queue.skip_equals(place) } else { place + 1 }
 }
 
